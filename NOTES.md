@@ -1,0 +1,14 @@
+# Notes
+
+## Open questions about the spec
+- **May a break ring nothing at all?** The spec only forbids two breaks that sound alike, which would let one bobbin go untied. Silence sounds like a mill that's running well, so such a design is rejected. Where a bell may stick, every bobbin therefore needs at least two bells.
+- **Does the listener know which bell is stuck?** Taken as no. Two breaks sound alike even if it takes a different stuck bell for each, as with AB (B stuck) and AC (C stuck).
+- **Can two threads snap at once?** Taken as no. A break is one thread.
+
+## Rules that must always hold
+1. My design passes only if no two different breaks can ring alike, whichever bell sticks, and no break can go unheard.
+2. If my design is that good, it passes.
+3. Every rejection names the troublesome bobbins and bells, and what it says of them is true.
+4. No bell carries more cords than its limit, and no cord goes to a bell that's out of reach.
+5. A break is staged only on a design that passes, and its ringing fits exactly one bobbin, which is the answer that's accepted.
+6. Every floor can be solved.
