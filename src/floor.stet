@@ -1,0 +1,31 @@
+// A floor of the mill, which is one puzzle.
+import ./bells { Bell, Bells, max_bells }
+
+// A bobbin's place on its floor, counted from 0. Players count from 1.
+pub type Bobbin = Size
+
+pub data Floor {
+  name: Text,
+  advice: Text,
+  may_stick: Bool,       // whether any one bell may stay silent
+  limits: List<Size>,    // the most cords that each bell can carry
+  reaches: List<Bells>,  // the bells that each bobbin can be tied to
+} where limits.size <= max_bells, reaches.size > 0
+
+pub fn Floor.bobbin_count(self) -> Size { @reaches.size }
+
+// A bell that doesn't hang on this floor can't carry anything.
+pub fn Floor.limit(self, bell: Bell) -> Size {
+  if bell < @limits.size { @limits[bell] } else { 0 }
+}
+
+// Builds a floor from reaches that are written as in "AB BC ABC".
+pub fn Floor.new(name: Str, advice: Str, may_stick: Bool, limits: [Size], reaches: Str) -> Floor {
+  Floor {
+    name,
+    advice,
+    may_stick,
+    limits: copy limits,
+    reaches: reaches.words().map(word => Bells.parse(word) else panic("a reach names only bells")),
+  }
+}
