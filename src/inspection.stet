@@ -1,0 +1,108 @@
+// The hunt for breaks that could sound alike, which decides whether a design passes.
+import ./bells { Bells, no_bells }
+import ./design { Design }
+import ./floor { Bobbin }
+import ./ringing { Fault, explain, mix_up, ringing }
+
+// One thing that can happen in the mill: this bobbin's thread snaps, with the bells in this state.
+pub data Break { bobbin: Bobbin, fault: Fault }
+
+pub spec fn can_happen(design: Design, snap: Break) -> Bool {
+  snap.bobbin < design.ties.size and snap.fault.is_possible(design.floor.may_stick)
+}
+
+pub fn sound_of(design: Design, snap: Break) -> Bells {
+  require snap.bobbin < design.ties.size
+
+  ringing(design.ties[snap.bobbin], snap.fault)
+}
+
+// What it takes to pass: every break rings something, and no two bobbins' breaks ring the same.
+pub spec fn is_reliable(design: Design) -> Bool {
+  (every snap: Break {
+    if can_happen(design, snap) { sound_of(design, snap) != no_bells }
+  })
+    and every first: Break, second: Break {
+      if can_happen(design, first)
+          and can_happen(design, second)
+          and first.bobbin != second.bobbin {
+        sound_of(design, first) != sound_of(design, second)
+      }
+    }
+}
+
+// A reason to reject a design, given as breaks that the player can check by hand.
+pub type Flaw = unheard(Break) | alike(Break, Break)
+
+pub spec fn is_real(design: Design, flaw: Flaw) -> Bool {
+  match flaw {
+    :unheard(snap) => can_happen(design, snap) and sound_of(design, snap) == no_bells
+    :alike(first, second) => can_happen(design, first)
+      and can_happen(design, second)
+      and first.bobbin != second.bobbin
+      and sound_of(design, first) == sound_of(design, second)
+  }
+}
+
+// Lists each bobbin that can go unheard, and each pair of the others that can ring alike. The
+// design passes if there are none.
+pub fn inspect(design: Design) -> List<Flaw> {
+  claim result.is_empty() == is_reliable(design)
+  claim every flaw in result { is_real(design, flaw) }
+
+  var flaws = List<Flaw>()
+  for bobbin in 0..design.ties.size {
+    invariant every flaw in flaws { is_real(design, flaw) }
+    invariant if flaws.is_empty() {
+      every done in 0..bobbin { is_clear(design, done) }
+    }
+
+    flaws.append(flaws_of(design, bobbin))
+  }
+
+  flaws
+}
+
+// The bobbin is always heard, and never rings like a later one that's always heard.
+spec fn is_clear(design: Design, bobbin: Bobbin) -> Bool {
+  bobbin < design.ties.size
+    and silence(design, bobbin) is none
+    and every later in bobbin + 1..design.ties.size { likeness(design, bobbin, later) is none }
+}
+
+fn flaws_of(design: Design, bobbin: Bobbin) -> List<Flaw> {
+  require bobbin < design.ties.size
+
+  claim every flaw in result { is_real(design, flaw) }
+  claim if result.is_empty() { is_clear(design, bobbin) }
+
+  if silence(design, bobbin) is some(flaw) { return [flaw] }
+
+  var flaws = List<Flaw>()
+  for later in bobbin + 1..design.ties.size {
+    invariant every flaw in flaws { is_real(design, flaw) }
+    invariant if flaws.is_empty() {
+      every done in bobbin + 1..later { likeness(design, bobbin, done) is none }
+    }
+
+    if likeness(design, bobbin, later) is some(flaw) { flaws.push(flaw) }
+  }
+
+  flaws
+}
+
+fn silence(design: Design, bobbin: Bobbin) -> Flaw? {
+  require bobbin < design.ties.size
+
+  fault = try explain(design.ties[bobbin], no_bells, design.floor.may_stick)
+  :unheard(Break { bobbin, fault })
+}
+
+fn likeness(design: Design, first: Bobbin, second: Bobbin) -> Flaw? {
+  require first < second < design.ties.size
+
+  // A bobbin that can go unheard has to be retied anyway, so that's all that is said about it.
+  if silence(design, second) is not none { return none }
+  (a, b) = try mix_up(design.ties[first], design.ties[second], design.floor.may_stick)
+  :alike(Break { bobbin: first, fault: a }, Break { bobbin: second, fault: b })
+}

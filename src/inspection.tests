@@ -1,0 +1,29 @@
+import ./helpers { free_design, model_passes }
+
+fn snap(bobbin: Bobbin, fault: Fault = :all_ring) -> Break { Break { bobbin, fault } }
+
+test "the same design passes with sound bells, and fails if one may stick" {
+  expect inspect(free_design("AB AC", false)) == []
+  expect inspect(free_design("AB AC", true)) == [:alike(snap(0, :stuck(1)), snap(1, :stuck(2)))]
+}
+
+test "a break that rings nothing is a flaw, even if no other is like it" {
+  expect inspect(free_design("A -", false)) == [:unheard(snap(1))]
+  expect inspect(free_design("BC A", true)) == [:unheard(snap(1, :stuck(0)))]
+}
+
+test "a bobbin that can go unheard is named only once" {
+  expect inspect(free_design("AB A AB", true))
+    == [:alike(snap(0), snap(2)), :unheard(snap(1, :stuck(0)))]
+}
+
+test "every pair that rings alike is listed" {
+  expect inspect(free_design("A B A A", false))
+    == [:alike(snap(0), snap(2)), :alike(snap(0), snap(3)), :alike(snap(2), snap(3))]
+}
+
+test "the verdict is the model's" (first: Bells, rest: List<Bells>, may_stick: Bool) {
+  ties = (rest + [first]).map(tied => "{tied}")
+  written = ties.map(tied => if tied.is_empty() { "-" } else { tied[..] }).join(" ")
+  expect inspect(free_design(written, may_stick)).is_empty() == model_passes(ties, may_stick)
+}

@@ -1,0 +1,65 @@
+// What's heard when a thread snaps, and what can be told from it.
+import ./bells { Bell, Bells, max_bells }
+
+// The state of the bells at a break. At most one is stuck.
+pub type Fault = all_ring | stuck(Bell)
+
+pub fn Fault.is_possible(self, may_stick: Bool) -> Bool { may_stick or self is :all_ring }
+
+// The bells that ring when a bobbin that's tied to `tied` snaps.
+pub fn ringing(tied: Bells, fault: Fault) -> Bells {
+  claim every bell: Bell {
+    result.has(bell) == (tied.has(bell) and fault != :stuck(bell))
+  }
+
+  match fault {
+    :all_ring => tied
+    :stuck(bell) => tied.without(Bells.only(bell))
+  }
+}
+
+// Finds a fault under which a bobbin that's tied to `tied` would ring exactly `heard`. It blames a
+// stuck bell only if it has to.
+pub fn explain(tied: Bells, heard: Bells, may_stick: Bool) -> Fault? {
+  claim if result is some(fault) {
+    fault.is_possible(may_stick) and ringing(tied, fault) == heard
+  }
+
+  claim if result is none {
+    every fault: Fault {
+      if fault.is_possible(may_stick) { ringing(tied, fault) != heard }
+    }
+  }
+
+  if tied == heard { return :all_ring }
+  if not may_stick { return none }
+  for bell in 0..max_bells {
+    invariant every earlier in 0..bell { ringing(tied, :stuck(earlier)) != heard }
+
+    if ringing(tied, :stuck(bell)) == heard { return :stuck(bell) }
+  }
+
+  none
+}
+
+// Finds a fault for each of two bobbins that makes them ring alike. Whoever listens doesn't know
+// which bell is stuck, so the two faults may differ.
+pub fn mix_up(first: Bells, second: Bells, may_stick: Bool) -> (Fault, Fault)? {
+  claim if result is some((a, b)) {
+    a.is_possible(may_stick)
+      and b.is_possible(may_stick)
+      and ringing(first, a) == ringing(second, b)
+  }
+
+  claim if result is none {
+    every a: Fault, b: Fault {
+      if a.is_possible(may_stick) and b.is_possible(may_stick) {
+        ringing(first, a) != ringing(second, b)
+      }
+    }
+  }
+
+  // If they can ring alike at all, then each can ring just the bells that they share.
+  shared = first.shared_with(second)
+  (try explain(first, shared, may_stick), try explain(second, shared, may_stick))
+}
