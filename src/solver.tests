@@ -1,0 +1,30 @@
+import ./floor { Floor }
+import ./helpers { model_passes, tied_as }
+import ./mill
+
+test "choices leave out what's too far, too heavy, too quiet or too like another bobbin" {
+  sound = Floor("Test", "", false, [2, 1, 2], "AB ABC")
+  expect "{choices(tied_as(sound, "A -"), 1)}" == "[B, C, AB, AC, BC, ABC]"
+  expect "{choices(tied_as(sound, "B C"), 1)}" == "[A, C, AC]"
+
+  rusty = Floor("Test", "", true, [2, 2, 2, 2], "AB ABCD")
+  expect "{choices(tied_as(rusty, "AB -"), 1)}" == "[CD, ACD, BCD, ABCD]"
+}
+
+test "finishing keeps the player's cords, or else gives up" {
+  floor = Floor("Test", "", false, [2, 2], "AB AB A")
+  expect "{finish(tied_as(floor, "AB - -"))?.ties else []}" == "[AB, B, A]"
+  expect finish(tied_as(floor, "A - -")) is none
+}
+
+test "every floor can be solved" {
+  floor = mill.floors[each(0..mill.floors.size)]
+  solved = finish(Design(floor)) else panic("{floor.name} has no solution")
+  expect model_passes(solved.ties.map(tied => "{tied}"), floor.may_stick)
+}
+
+test "every floor has more bobbins than bells, and they reach only its own bells" {
+  floor = mill.floors[each(0..mill.floors.size)]
+  expect floor.bobbin_count() > floor.limits.size
+  expect floor.reaches.all(reach => reach.list().all(bell => bell < floor.limits.size))
+}
