@@ -1,0 +1,47 @@
+// A break that's staged for the player to identify.
+import random
+import ./bells { Bells, no_bells }
+import ./design { Design }
+import ./floor { Bobbin }
+import ./inspection { Break, can_happen, is_reliable, sound_of }
+import ./ringing { Fault, explain }
+
+pub type Drill { pub readonly design: Design, pub readonly snap: Break }
+  // A drill is only ever held on a design that passes.
+  claim is_reliable(@design)
+  claim can_happen(@design, @snap)
+
+pub fn stage(design: Design, edit rng: random.Rng) -> Drill {
+  proved require is_reliable(design)
+  claim result.design == design
+
+  bobbin = rng.below(design.ties.size)
+
+  // A stuck bell is the point of the harder floors, so it's usually one that should have rung.
+  var fault = Fault.all_ring
+  if design.floor.may_stick and rng.below(4) > 0 {
+    fault = :stuck(rng.choice(design.ties[bobbin].list()) else panic("every bobbin is tied"))
+  }
+
+  Drill { design, snap: Break { bobbin, fault } }
+}
+
+pub fn Drill.heard(self) -> Bells {
+  claim result != no_bells
+
+  sound_of(@design, @snap)
+}
+
+pub fn Drill.accepts(self, guess: Bobbin) -> Bool {
+  require guess < @design.ties.size
+
+  // Nobody is marked wrong for a bobbin that could have rung that way, or right for one that
+  // couldn't.
+  claim result == (explain(@design.ties[guess], @heard(), @design.floor.may_stick) is not none)
+  claim result == (guess == @snap.bobbin)
+
+  spec reason = explain(@design.ties[guess], @heard(), @design.floor.may_stick)
+  prove if reason is some(fault) { can_happen(@design, Break { bobbin: guess, fault }) }
+
+  guess == @snap.bobbin
+}
