@@ -1,0 +1,36 @@
+// Reads a line that the player typed.
+import ./bells { Bells }
+
+// The numbers are as the player typed them, and may not stand for any bobbin or floor.
+pub type Command =
+  | tie(Int, Bells)
+  | untie(Int, Bells?)
+  | show
+  | list_floors
+  | go_to(Int)
+  | help
+  | quit
+
+fn bells_in(words: [Str]) -> Bells? { Bells.parse(words.join("")) }
+
+pub fn parse(line: Str) -> Command? {
+  lowered = line.lower_ascii()
+  words = lowered.words().list()
+  match words {
+    [] | ["show"] => :show
+    ["floors"] | ["floor"] => :list_floors
+    ["floor", number] => :go_to(try number.to_int())
+    ["help"] | ["?"] => :help
+    ["quit"] | ["exit"] => :quit
+    ["untie", number] => :untie(try number.to_int(), none)
+    ["untie", number, _, ..] => :untie(try number.to_int(), try bells_in(words[2..]))
+    ["tie", number, _, ..] => :tie(try number.to_int(), try bells_in(words[2..]))
+    [number, _, ..] => :tie(try number.to_int(), try bells_in(words[1..]))
+    else => none
+  }
+}
+
+expect parse(each("tie 3 AC", " TIE  3 c a ", "3 ac")) == :tie(3, Bells { bits: 0b101 })
+expect parse("untie 3") == :untie(3, none)
+expect parse("untie 3 b") == :untie(3, Bells { bits: 0b10 })
+expect parse(each("tie", "tie 3", "tie A 3", "3 AZ", "floor up", "quit now")) is none

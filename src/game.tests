@@ -1,0 +1,50 @@
+// Plays the lines, which are separated by semicolons, and returns the last reply.
+fn Game.play(edit self, lines: Str) -> Text {
+  var reply = ""
+  for line in lines.split(';') { reply = @respond(line) }
+  reply
+}
+
+fn reply_to(lines: Str) -> Text {
+  var game = Game()
+  game.play(lines)
+}
+
+test "the chart shows cords, reach, loads and limits" {
+  expect reply_to("tie 1 AB; 3 abc; untie 3 A; 5 C; untie 5") + "\n" == """
+        bell   A  B  C
+           1   A  B
+           2   .  .
+           3   .  B  C
+           4      .  .
+           5      .  .
+       cords   1  2  1
+       limit   2  3  2
+
+    """
+}
+
+test "a refused tie names the bobbins and the bells" {
+  expect reply_to("1 ACH") == "Bobbin 1 can't reach bells C and H. It reaches only bells A and B."
+  expect reply_to("1 A; 2 AB; 4 C; 5 BC; 3 ABC") == """
+    Bell A has no room for bobbin 3. It's at its limit, with bobbins 1 and 2.
+    Bell C has no room for bobbin 3. It's at its limit, with bobbins 4 and 5.
+    """
+}
+
+test "a refused tie leaves the old cords" {
+  expect reply_to("1 A; 2 A; 3 B; 3 AC; show") == reply_to("1 A; 2 A; 3 B; show")
+}
+
+test "numbers are checked" {
+  expect reply_to("tie 6 A") == "There's no bobbin 6. They run from 1 to 5."
+  expect reply_to("untie 0") == "There's no bobbin 0. They run from 1 to 5."
+  expect reply_to("floor 9") == "There's no floor 9. They run from 1 to 8."
+  expect reply_to("floor -9223372036854775808").starts_with("There's no floor -9")
+  expect reply_to("tie 99999999999999999999 A") == view.not_understood
+}
+
+test "each floor keeps its cords while the player is away" {
+  expect reply_to("1 AB; floor 2; 1 B; floor 1") == reply_to("1 AB; show")
+  expect reply_to("floor 5; floors").contains("\n> 5  The Damp Cellar")
+}

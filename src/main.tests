@@ -1,0 +1,21 @@
+// These tests run the real main on a simulated machine.
+import server/scenarios { becomes_true, run_command, start_command }
+
+test "each line is answered as it arrives, until the player quits" with scenarios {
+  scenarios.run(main, autostart: false, () => {
+    process = start_command("")
+    expect becomes_true(1s, () => process.stdout().contains("The Winding Shed"))
+    process.type_text("floor 2\n")
+    expect becomes_true(1s, () => process.stdout().contains("The Carding Room"))
+    process.type_text("quit\n")
+    expect process.wait_for_exit(1s) == 0
+  })
+}
+
+test "bytes that aren't text are survived, and the end of the input ends the game" with scenarios {
+  scenarios.run(main, autostart: false, () => {
+    ran = run_command("", input: concat([[0xff, 0, 0x1b], "\r\nfloor 3"]))
+    expect ran.exit_code == 0 and ran.stderr == ""
+    expect ran.stdout.contains("I didn't follow that") and ran.stdout.contains("The Roving Gallery")
+  })
+}

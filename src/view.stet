@@ -1,0 +1,102 @@
+// All the words and charts that the player sees. Each function returns whole lines, with no
+// newline after the last.
+import ./bells { Bell, Bells, letter }
+import ./design { Design, Refusal }
+import ./floor { Bobbin, Floor }
+
+pub const welcome = """
+  WHICH THREAD SNAPPED
+
+  When a thread snaps, its bobbin pulls every bell that it's tied to. Tie the
+  bobbins so that the ringing alone tells you which one it was.
+
+  Type "tie 1 AB" to tie bobbin 1 to bells A and B, "check" when you're ready,
+  and "help" for the rest.
+  """
+
+pub const help = """
+  tie 3 AB    Tie bobbin 3 to bells A and B, and no others. "3 AB" will do.
+  untie 3     Take off bobbin 3's cords. "untie 3 B" takes off just one.
+  show        Show this floor again.
+  floors      List the floors. "floor 5" goes to the fifth.
+  quit        Leave the mill. Nothing is saved.
+
+  In the chart, a letter is a cord, a dot is a bell within reach, and a gap is a
+  bell that's too far away.
+  """
+
+pub const not_understood = `I didn't follow that. Try "tie 1 AB", or "help".`
+
+pub fn no_such(noun: Str, number: Int, count: Size) -> Text {
+  "There's no {noun} {number}. They run from 1 to {count}."
+}
+
+// Joins words as in "1, 2 and 3".
+fn listed(words: [Text]) -> Text {
+  if words.size < 2 { return words.join("") }
+  "{words[..words.size - 1].join(", ")} and {words[words.size - 1]}"
+}
+
+fn named(noun: Str, names: [Text]) -> Text {
+  "{noun}{if names.size == 1 { "" } else { "s" }} {listed(names)}"
+}
+
+fn named_bells(bells: Bells) -> Text { named("bell", bells.list().map(bell => "{letter(bell)}")) }
+
+fn named_bobbins(bobbins: [Bobbin]) -> Text {
+  named("bobbin", bobbins.map(bobbin => "{bobbin + 1}"))
+}
+
+fn summary(floor: Floor) -> Text {
+  bells = if floor.may_stick { "bells, any one of which may stick" } else { "sound bells" }
+  "{floor.bobbin_count()} bobbins, {floor.limits.size} {bells}"
+}
+
+pub fn heading(level: Size, floor: Floor) -> Text {
+  "Floor {level + 1}, {floor.name}: {summary(floor)}.\n{floor.advice}"
+}
+
+pub fn floor_entry(level: Size, floor: Floor, is_current: Bool) -> Text {
+  "{if is_current { ">" } else { " " }} {level + 1}  {floor.name.pad_end(20)}{summary(floor)}"
+}
+
+fn chart_row(label: Str, floor: Floor, cell: fn(Bell) -> Text) -> Text {
+  var row = label.pad_start(8) + " "
+  for bell in 0..floor.limits.size { row.add(cell(bell).pad_start(3)) }
+  row.trim_end()
+}
+
+pub fn chart(design: Design) -> Text {
+  floor = design.floor
+  var rows: List<Text> = [chart_row("bell", floor, bell => "{letter(bell)}")]
+  for bobbin, tied in design.ties {
+    reach = floor.reaches[bobbin]
+    rows.push(chart_row("{bobbin + 1}", floor, bell => {
+      if tied.has(bell) { "{letter(bell)}" } else if reach.has(bell) { "." } else { "" }
+    }))
+  }
+
+  rows.push(chart_row("cords", floor, bell => "{design.load(bell)}"))
+  rows.push(chart_row("limit", floor, bell => "{floor.limit(bell)}"))
+  rows.join("\n")
+}
+
+pub fn refusal(design: Design, bobbin: Bobbin, reason: Refusal) -> Text {
+  match reason {
+    :out_of_reach(bells) => {
+      reach = design.floor.reaches[bobbin]
+      "Bobbin {bobbin + 1} can't reach {named_bells(bells)}. It reaches only {named_bells(reach)}."
+    }
+    :full(bells) => bells.list().map(bell => full_bell(design, bobbin, bell)).join("\n")
+  }
+}
+
+fn full_bell(design: Design, bobbin: Bobbin, bell: Bell) -> Text {
+  var carried = List<Bobbin>()
+  for other, tied in design.ties {
+    if tied.has(bell) { carried.push(other) }
+  }
+
+  "Bell {letter(bell)} has no room for bobbin {bobbin + 1}. "
+    + "It's at its limit, with {named_bobbins(carried)}."
+}
