@@ -5,6 +5,7 @@ import ./bells { Bells }
 pub type Command =
   | tie(Int, Bells)
   | untie(Int, Bells?)
+  | check
   | show
   | list_floors
   | go_to(Int)
@@ -18,6 +19,7 @@ pub fn parse(line: Str) -> Command? {
   words = lowered.words().list()
   match words {
     [] | ["show"] => :show
+    ["check"] => :check
     ["floors"] | ["floor"] => :list_floors
     ["floor", number] => :go_to(try number.to_int())
     ["help"] | ["?"] => :help

@@ -3,6 +3,7 @@ import ./bells { Bells, no_bells }
 import ./command { Command }
 import ./design { Design, Refusal }
 import ./floor { Bobbin }
+import ./inspection { inspect }
 import ./mill
 import ./view
 
@@ -36,6 +37,7 @@ fn Game.obey(edit self, typed: Command) -> Text {
       tied = @design().ties[bobbin]
       @tie(bobbin, tied.without(bells else tied))
     }
+    :check => @check()
     :show => @show()
     :list_floors => @list_floors()
     :go_to(number) => @go_to(index_of("floor", number, @designs.size))
@@ -76,4 +78,9 @@ fn Game.tie(edit self, bobbin: Bobbin, wanted: Bells) -> Text {
   changed.tie(bobbin, wanted) catch reason { return view.refusal(@design(), bobbin, reason) }
   @designs[@level] = changed
   view.chart(@design())
+}
+
+fn Game.check(self) -> Text {
+  flaws = inspect(@design())
+  if flaws.is_empty() { view.passed } else { view.rejection(@design(), flaws) }
 }

@@ -48,3 +48,27 @@ test "each floor keeps its cords while the player is away" {
   expect reply_to("1 AB; floor 2; 1 B; floor 1") == reply_to("1 AB; show")
   expect reply_to("floor 5; floors").contains("\n> 5  The Damp Cellar")
 }
+
+const first_floor_solved = "1 A; 2 AB; 3 B; 4 BC; 5 C"
+
+test "a rejection names each pair that rings alike, and each untied bobbin" {
+  expect reply_to("1 AB; 3 AB; 4 C; check") == """
+    The design is rejected.
+      Bobbins 1 and 3 both ring AB.
+      No bell is tied to bobbins 2 and 5.
+    """
+}
+
+test "a rejection names the bells that would have to stick" {
+  expect reply_to("floor 5; 1 AB; 2 CD; 3 ABE; 4 AF; 5 C; 6 BDF; check") == """
+    The design is rejected.
+      Bobbins 1 and 3 (ABE with E stuck) both ring AB.
+      Bobbins 1 (AB with B stuck) and 4 (AF with F stuck) both ring A.
+      Bobbin 5 (C with C stuck) rings nothing.
+      No bell is tied to bobbin 7.
+    """
+}
+
+test "a design with no flaws passes" {
+  expect reply_to("{first_floor_solved}; check").starts_with("The design passes")
+}

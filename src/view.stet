@@ -3,6 +3,7 @@
 import ./bells { Bell, Bells, letter }
 import ./design { Design, Refusal }
 import ./floor { Bobbin, Floor }
+import ./inspection { Break, Flaw, sound_of }
 
 pub const welcome = """
   WHICH THREAD SNAPPED
@@ -17,6 +18,7 @@ pub const welcome = """
 pub const help = """
   tie 3 AB    Tie bobbin 3 to bells A and B, and no others. "3 AB" will do.
   untie 3     Take off bobbin 3's cords. "untie 3 B" takes off just one.
+  check       Hunt for two breaks that could sound alike.
   show        Show this floor again.
   floors      List the floors. "floor 5" goes to the fifth.
   quit        Leave the mill. Nothing is saved.
@@ -100,3 +102,30 @@ fn full_bell(design: Design, bobbin: Bobbin, bell: Bell) -> Text {
   "Bell {letter(bell)} has no room for bobbin {bobbin + 1}. "
     + "It's at its limit, with {named_bobbins(carried)}."
 }
+
+// Describes a break, as in "3" or "3 (ABC with B stuck)".
+fn described(design: Design, snap: Break) -> Text {
+  match snap.fault {
+    :all_ring => "{snap.bobbin + 1}"
+    :stuck(bell) => "{snap.bobbin + 1} ({design.ties[snap.bobbin]} with {letter(bell)} stuck)"
+  }
+}
+
+pub fn rejection(design: Design, flaws: [Flaw]) -> Text {
+  var lines: List<Text> = ["The design is rejected."], untied = List<Bobbin>()
+  for flaw in flaws {
+    match flaw {
+      :unheard(snap) if design.ties[snap.bobbin].is_empty() => untied.push(snap.bobbin)
+      :unheard(snap) => lines.push("Bobbin {described(design, snap)} rings nothing.")
+      :alike(first, second) => lines.push(
+        "Bobbins {described(design, first)} and {described(design, second)} "
+          + "both ring {sound_of(design, first)}."
+      )
+    }
+  }
+
+  if not untied.is_empty() { lines.push("No bell is tied to {named_bobbins(untied)}.") }
+  lines.join("\n  ")
+}
+
+pub const passed = "The design passes: every break is heard, and no two can sound alike."
