@@ -6,6 +6,7 @@ pub type Command =
   | tie(Int, Bells)
   | untie(Int, Bells?)
   | check
+  | guess(Int)
   | show
   | list_floors
   | go_to(Int)
@@ -24,15 +25,16 @@ pub fn parse(line: Str) -> Command? {
     ["floor", number] => :go_to(try number.to_int())
     ["help"] | ["?"] => :help
     ["quit"] | ["exit"] => :quit
+    ["guess", number] | [number] => :guess(try number.to_int())
     ["untie", number] => :untie(try number.to_int(), none)
     ["untie", number, _, ..] => :untie(try number.to_int(), try bells_in(words[2..]))
     ["tie", number, _, ..] => :tie(try number.to_int(), try bells_in(words[2..]))
     [number, _, ..] => :tie(try number.to_int(), try bells_in(words[1..]))
-    else => none
   }
 }
 
 expect parse(each("tie 3 AC", " TIE  3 c a ", "3 ac")) == :tie(3, Bells { bits: 0b101 })
+expect parse(each("guess 3", "3")) == :guess(3)
 expect parse("untie 3") == :untie(3, none)
 expect parse("untie 3 b") == :untie(3, Bells { bits: 0b10 })
 expect parse(each("tie", "tie 3", "tie A 3", "3 AZ", "floor up", "quit now")) is none

@@ -1,15 +1,24 @@
 // A visit to the mill: takes the player's lines, and returns the replies.
+import random
 import ./bells { Bells, no_bells }
 import ./command { Command }
 import ./design { Design, Refusal }
+import ./drill { Drill, stage }
 import ./floor { Bobbin }
-import ./inspection { inspect }
+import ./inspection { inspect, is_reliable }
 import ./mill
 import ./view
 
-// `designs` has one design for each floor, and `level` is the floor that the player is on.
-pub type Game { designs: List<Design>, level: Size = 0, pub readonly is_over: Bool = false }
-  where level < designs.size
+pub type Game {
+  designs: List<Design>,  // one for each floor
+  level: Size = 0,        // the floor that the player is on
+  cleared: Set<Size> = Set(),
+  drill: Drill? = none,  // the break that's waiting to be identified
+  rng: random.Rng,
+  pub readonly is_over: Bool = false,
+} where level < designs.size
+  // A staged break is always about the cords that the player sees.
+  claim if @drill is some(staged) { staged.design == @designs[@level] }
 
 // The player gave a number that isn't from 1 to `count`.
 type NoSuch { noun: Text, number: Int, count: Size }
@@ -20,7 +29,9 @@ fn index_of(noun: Str, number: Int, count: Size) -> Size {
   number - 1
 }
 
-pub fn Game.new() -> Game { Game { designs: mill.floors.map(floor => Design(floor)) } }
+pub fn Game.new(seed: Int) -> Game {
+  Game { designs: mill.floors.map(floor => Design(floor)), rng: random.new(seed) }
+}
 
 pub fn Game.opening(self) -> Text { "{view.welcome}\n\n{@show()}" }
 
@@ -38,6 +49,7 @@ fn Game.obey(edit self, typed: Command) -> Text {
       @tie(bobbin, tied.without(bells else tied))
     }
     :check => @check()
+    :guess(number) => @guess(@bobbin(number))
     :show => @show()
     :list_floors => @list_floors()
     :go_to(number) => @go_to(index_of("floor", number, @designs.size))
@@ -54,13 +66,14 @@ fn Game.design(self) -> read Design { @designs[@level] }
 fn Game.bobbin(self, number: Int) -> Bobbin { index_of("bobbin", number, @design().ties.size) }
 
 fn Game.show(self) -> Text {
-  "{view.heading(@level, @design().floor)}\n\n{view.chart(@design())}"
+  shown = "{view.heading(@level, @design().floor)}\n\n{view.chart(@design())}"
+  if @drill is some(staged) { "{shown}\n\n{view.alarm(staged)}" } else { shown }
 }
 
 fn Game.list_floors(self) -> Text {
   var lines = List<Text>()
   for level, design in @designs {
-    lines.push(view.floor_entry(level, design.floor, level == @level))
+    lines.push(view.floor_entry(level, design.floor, level == @level, @cleared.has(level)))
   }
 
   lines.join("\n")
@@ -69,6 +82,7 @@ fn Game.list_floors(self) -> Text {
 fn Game.go_to(edit self, level: Size) -> Text {
   require level < @designs.size
 
+  if level != @level { @drill = none }
   @level = level
   @show()
 }
@@ -76,11 +90,52 @@ fn Game.go_to(edit self, level: Size) -> Text {
 fn Game.tie(edit self, bobbin: Bobbin, wanted: Bells) -> Text {
   var changed = copy @design()
   changed.tie(bobbin, wanted) catch reason { return view.refusal(@design(), bobbin, reason) }
-  @designs[@level] = changed
-  view.chart(@design())
+  @adopt(changed)
 }
 
-fn Game.check(self) -> Text {
+// Every change to the cords goes through here.
+fn Game.adopt(edit self, take changed: Design) -> Text {
+  if changed == @design() { return view.chart(changed) }
+
+  notice = if @drill.take() is none { "" } else { "{view.drill_called_off}\n\n" }
+  @designs[@level] = changed
+  notice + view.chart(@design())
+}
+
+fn Game.check(edit self) -> Text {
   flaws = inspect(@design())
-  if flaws.is_empty() { view.passed } else { view.rejection(@design(), flaws) }
+  if not flaws.is_empty() { return view.rejection(@design(), flaws) }
+
+  // Checking again repeats the break, so the player can't fish for an easier one.
+  alarm = if @drill is some(staged) { view.alarm(staged) } else { @stage_break() }
+  "{view.passed}\n\n{alarm}"
+}
+
+fn Game.stage_break(edit self) -> Text {
+  proved require is_reliable(@design())
+
+  staged = stage(@designs[@level], edit @rng)
+  @drill = staged
+  view.alarm(staged)
+}
+
+fn Game.guess(edit self, bobbin: Bobbin) -> Text {
+  staged = @drill.take() else return view.no_drill
+  if not staged.accepts(bobbin) {
+    return "{view.wrong_guess(staged, bobbin)}\n\n{@stage_break()}"
+  }
+
+  @cleared.add(@level)
+  "{view.right_guess(staged)}\n\n{@move_on()}"
+}
+
+// Goes up to the next floor that isn't cleared, starting again from the bottom if need be.
+fn Game.move_on(edit self) -> Text {
+  for step in 1..@designs.size {
+    level = (@level + step) % @designs.size
+    if not @cleared.has(level) { return @go_to(level) }
+  }
+
+  @is_over = true
+  view.finale
 }

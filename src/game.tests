@@ -1,3 +1,5 @@
+import ./helpers { model_sounds }
+
 // Plays the lines, which are separated by semicolons, and returns the last reply.
 fn Game.play(edit self, lines: Str) -> Text {
   var reply = ""
@@ -6,7 +8,7 @@ fn Game.play(edit self, lines: Str) -> Text {
 }
 
 fn reply_to(lines: Str) -> Text {
-  var game = Game()
+  var game = Game(1)
   game.play(lines)
 }
 
@@ -46,7 +48,7 @@ test "numbers are checked" {
 
 test "each floor keeps its cords while the player is away" {
   expect reply_to("1 AB; floor 2; 1 B; floor 1") == reply_to("1 AB; show")
-  expect reply_to("floor 5; floors").contains("\n> 5  The Damp Cellar")
+  expect reply_to("floor 5; floors").contains("\n> [ ] 5  The Damp Cellar")
 }
 
 const first_floor_solved = "1 A; 2 AB; 3 B; 4 BC; 5 C"
@@ -71,4 +73,58 @@ test "a rejection names the bells that would have to stick" {
 
 test "a design with no flaws passes" {
   expect reply_to("{first_floor_solved}; check").starts_with("The design passes")
+}
+
+// The letters that ring in a reply, as in "AC".
+fn peal_in(reply: Str) -> Text {
+  reply.lines()
+    .filter(line => line.contains("(("))
+    .join("")
+    .words()
+    .filter(word => word.size == 1)
+    .join("")
+}
+
+// Works out the answer as a player would, from the printed ringing and the cords.
+fn Game.culprit(self, reply: Str) -> Int {
+  design = @design()
+  index = design.ties.find_where(
+    tied => model_sounds("{tied}", design.floor.may_stick).has(peal_in(reply))
+  )
+  (index else panic("no bobbin can ring like that")) + 1
+}
+
+test "a right answer clears the floor, and leads to the next" (seed: Int) {
+  var game = Game(seed)
+  answer = game.culprit(game.play("{first_floor_solved}; check"))
+  expect game.play("{answer}")
+    .starts_with("Yes, it was bobbin {answer}. The Winding Shed is cleared!\n\nFloor 2, ")
+  expect game.play("floors").starts_with("  [x] 1")
+}
+
+test "a wrong answer is explained, and another break is staged" (seed: Int) {
+  var game = Game(seed)
+  alarm = game.play("{first_floor_solved}; check")
+  answer = game.culprit(alarm)
+  wrong = answer % 5 + 1
+  reply = game.play("guess {wrong}")
+  expect reply.starts_with(
+    "No. Bobbin {wrong} is tied to {game.design().ties[wrong - 1]}, so it can't ring "
+      + "{peal_in(alarm)}.\nIt was bobbin {answer}. Listen again."
+  )
+  expect game.cleared.is_empty()
+  expect game.play("{game.culprit(reply)}").starts_with("Yes")
+}
+
+test "a staged break stays until it's answered" (seed: Int) {
+  var game = Game(seed)
+  heard = peal_in(game.play("{first_floor_solved}; check"))
+  _ = game.play(each("guess 6", "1 A", "1 C", "floor 1", "nonsense"))
+  expect peal_in(game.play(each("check", "show"))) == heard
+}
+
+test "there's nothing to guess before a pass, or after the cords or the floor change" {
+  expect reply_to("check; 1") == view.no_drill
+  expect reply_to("{first_floor_solved}; check; untie 1").starts_with(view.drill_called_off)
+  expect reply_to("{first_floor_solved}; check; {each("untie 1", "floor 2")}; 1") == view.no_drill
 }

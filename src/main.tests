@@ -19,3 +19,13 @@ test "bytes that aren't text are survived, and the end of the input ends the gam
     expect ran.stdout.contains("I didn't follow that") and ran.stdout.contains("The Roving Gallery")
   })
 }
+
+test "a seed repeats the breaks, and a bad option is refused" with scenarios {
+  input = "1 A\n2 AB\n3 B\n4 BC\n5 C\n" + "check\nfloor 2\nfloor 1\n".repeat(20)
+  scenarios.run(main, autostart: false, () => {
+    first = run_command("--seed 7", input).stdout
+    expect run_command("--seed 7", input).stdout == first
+    expect run_command("--seed 8", input).stdout != first
+    expect run_command("--seed soon").exit_code == 2
+  })
+}

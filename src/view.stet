@@ -2,6 +2,7 @@
 // newline after the last.
 import ./bells { Bell, Bells, letter }
 import ./design { Design, Refusal }
+import ./drill { Drill }
 import ./floor { Bobbin, Floor }
 import ./inspection { Break, Flaw, sound_of }
 
@@ -19,6 +20,7 @@ pub const help = """
   tie 3 AB    Tie bobbin 3 to bells A and B, and no others. "3 AB" will do.
   untie 3     Take off bobbin 3's cords. "untie 3 B" takes off just one.
   check       Hunt for two breaks that could sound alike.
+  guess 3     Name the bobbin that snapped, once a break is staged. "3" will do.
   show        Show this floor again.
   floors      List the floors. "floor 5" goes to the fifth.
   quit        Leave the mill. Nothing is saved.
@@ -58,8 +60,10 @@ pub fn heading(level: Size, floor: Floor) -> Text {
   "Floor {level + 1}, {floor.name}: {summary(floor)}.\n{floor.advice}"
 }
 
-pub fn floor_entry(level: Size, floor: Floor, is_current: Bool) -> Text {
-  "{if is_current { ">" } else { " " }} {level + 1}  {floor.name.pad_end(20)}{summary(floor)}"
+pub fn floor_entry(level: Size, floor: Floor, is_current: Bool, is_cleared: Bool) -> Text {
+  pointer = if is_current { ">" } else { " " }
+  tick = if is_cleared { "[x]" } else { "[ ]" }
+  "{pointer} {tick} {level + 1}  {floor.name.pad_end(20)}{summary(floor)}"
 }
 
 fn chart_row(label: Str, floor: Floor, cell: fn(Bell) -> Text) -> Text {
@@ -129,3 +133,25 @@ pub fn rejection(design: Design, flaws: [Flaw]) -> Text {
 }
 
 pub const passed = "The design passes: every break is heard, and no two can sound alike."
+
+pub const no_drill = `No thread has snapped. Once "check" passes your design, one will.`
+pub const drill_called_off = "The cords have changed, so the staged break is called off."
+
+pub const finale = """
+  That was the last floor. From the cellar to the Great Hall, no thread can snap
+  without giving its name. The mill is yours.
+  """
+
+pub fn alarm(drill: Drill) -> Text {
+  peal = drill.heard().list().map(bell => "(( {letter(bell)} ))").join("  ")
+  "The spindles hum... SNAP!\n\n    {peal}\n\nWhich bobbin was it? Type its number."
+}
+
+pub fn right_guess(drill: Drill) -> Text {
+  "Yes, it was bobbin {described(drill.design, drill.snap)}. {drill.design.floor.name} is cleared!"
+}
+
+pub fn wrong_guess(drill: Drill, guess: Bobbin) -> Text {
+  "No. Bobbin {guess + 1} is tied to {drill.design.ties[guess]}, so it can't ring "
+    + "{drill.heard()}.\nIt was bobbin {described(drill.design, drill.snap)}. Listen again."
+}
