@@ -7,6 +7,8 @@ pub type Command =
   | untie(Int, Bells?)
   | check
   | guess(Int)
+  | choices(Int)
+  | hint
   | show
   | list_floors
   | go_to(Int)
@@ -21,6 +23,8 @@ pub fn parse(line: Str) -> Command? {
   match words {
     [] | ["show"] => :show
     ["check"] => :check
+    ["choices", number] => :choices(try number.to_int())
+    ["hint"] => :hint
     ["floors"] | ["floor"] => :list_floors
     ["floor", number] => :go_to(try number.to_int())
     ["help"] | ["?"] => :help

@@ -5,8 +5,10 @@ import ./command { Command }
 import ./design { Design, Refusal }
 import ./drill { Drill, stage }
 import ./floor { Bobbin }
+import ./hints
 import ./inspection { inspect, is_reliable }
 import ./mill
+import ./solver
 import ./view
 
 pub type Game {
@@ -50,6 +52,11 @@ fn Game.obey(edit self, typed: Command) -> Text {
     }
     :check => @check()
     :guess(number) => @guess(@bobbin(number))
+    :choices(number) => {
+      bobbin = @bobbin(number)
+      view.choices(bobbin, solver.choices(@design(), bobbin))
+    }
+    :hint => view.hint(hints.hint(@design()))
     :show => @show()
     :list_floors => @list_floors()
     :go_to(number) => @go_to(index_of("floor", number, @designs.size))

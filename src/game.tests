@@ -128,3 +128,24 @@ test "there's nothing to guess before a pass, or after the cords or the floor ch
   expect reply_to("{first_floor_solved}; check; untie 1").starts_with(view.drill_called_off)
   expect reply_to("{first_floor_solved}; check; {each("untie 1", "floor 2")}; 1") == view.no_drill
 }
+
+test "choices and hints are worded for the player" {
+  expect reply_to("1 AB; choices 2") == "Bobbin 2 could have: A B"
+  expect reply_to("floor 2; 1 A; choices 2").starts_with("Nothing fits bobbin 2.")
+  expect reply_to("floor 2; 1 A; hint").ends_with("Untie bobbin 1.")
+  expect reply_to("floor 2; hint") == "The overseer nods. Tie bobbin 2 to A."
+}
+
+test "the game ends when every floor is cleared, whichever the player starts on" {
+  var game = Game(1)
+  _ = game.play("floor {each(1, 6)}")
+  var reply = ""
+  for _ in mill.floors {
+    expect not game.is_over
+    while hints.hint(game.design()) is :tie(bobbin, bells) { _ = game.play("{bobbin + 1} {bells}") }
+    answer = game.culprit(game.play("check"))
+    reply = game.play("{answer}")
+  }
+
+  expect game.is_over and reply.ends_with(view.finale)
+}

@@ -4,6 +4,7 @@ import ./bells { Bell, Bells, letter }
 import ./design { Design, Refusal }
 import ./drill { Drill }
 import ./floor { Bobbin, Floor }
+import ./hints { Hint }
 import ./inspection { Break, Flaw, sound_of }
 
 pub const welcome = """
@@ -21,6 +22,8 @@ pub const help = """
   untie 3     Take off bobbin 3's cords. "untie 3 B" takes off just one.
   check       Hunt for two breaks that could sound alike.
   guess 3     Name the bobbin that snapped, once a break is staged. "3" will do.
+  choices 3   List the combinations that bobbin 3 could have, as things stand.
+  hint        Ask the overseer for one step.
   show        Show this floor again.
   floors      List the floors. "floor 5" goes to the fifth.
   quit        Leave the mill. Nothing is saved.
@@ -154,4 +157,21 @@ pub fn right_guess(drill: Drill) -> Text {
 pub fn wrong_guess(drill: Drill, guess: Bobbin) -> Text {
   "No. Bobbin {guess + 1} is tied to {drill.design.ties[guess]}, so it can't ring "
     + "{drill.heard()}.\nIt was bobbin {described(drill.design, drill.snap)}. Listen again."
+}
+
+pub fn choices(bobbin: Bobbin, options: [Bells]) -> Text {
+  if options.is_empty() {
+    return "Nothing fits bobbin {bobbin + 1}. Another bobbin will have to give way."
+  }
+
+  "Bobbin {bobbin + 1} could have: {options.map(bells => "{bells}").join(" ")}"
+}
+
+pub fn hint(advice: Hint) -> Text {
+  match advice {
+    :untie(bobbin) =>
+      "The overseer frowns. No passing design keeps all these cords. Untie bobbin {bobbin + 1}."
+    :tie(bobbin, bells) => "The overseer nods. Tie bobbin {bobbin + 1} to {bells}."
+    :ready => `The overseer has nothing to add. Type "check".`
+  }
 }
