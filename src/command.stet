@@ -5,6 +5,8 @@ import ./bells { Bells }
 pub type Command =
   | tie(Int, Bells)
   | untie(Int, Bells?)
+  | undo
+  | clear
   | check
   | guess(Int)
   | choices(Int)
@@ -22,6 +24,8 @@ pub fn parse(line: Str) -> Command? {
   words = lowered.words().list()
   match words {
     [] | ["show"] => :show
+    ["undo"] => :undo
+    ["clear"] => :clear
     ["check"] => :check
     ["choices", number] => :choices(try number.to_int())
     ["hint"] => :hint

@@ -11,16 +11,18 @@ import ./mill
 import ./solver
 import ./view
 
+// How far the player has got with one floor. `earlier` has the designs that undo goes back to.
+type Progress { design: Design, earlier: List<Design> = [], is_cleared: Bool = false }
+
 pub type Game {
-  designs: List<Design>,  // one for each floor
-  level: Size = 0,        // the floor that the player is on
-  cleared: Set<Size> = Set(),
+  floors: List<Progress>,
+  level: Size = 0,       // the floor that the player is on
   drill: Drill? = none,  // the break that's waiting to be identified
   rng: random.Rng,
   pub readonly is_over: Bool = false,
-} where level < designs.size
+} where level < floors.size
   // A staged break is always about the cords that the player sees.
-  claim if @drill is some(staged) { staged.design == @designs[@level] }
+  claim if @drill is some(staged) { staged.design == @floors[@level].design }
 
 // The player gave a number that isn't from 1 to `count`.
 type NoSuch { noun: Text, number: Int, count: Size }
@@ -32,7 +34,10 @@ fn index_of(noun: Str, number: Int, count: Size) -> Size {
 }
 
 pub fn Game.new(seed: Int) -> Game {
-  Game { designs: mill.floors.map(floor => Design(floor)), rng: random.new(seed) }
+  Game {
+    floors: mill.floors.map(floor => Progress { design: Design(floor) }),
+    rng: random.new(seed),
+  }
 }
 
 pub fn Game.opening(self) -> Text { "{view.welcome}\n\n{@show()}" }
@@ -50,6 +55,8 @@ fn Game.obey(edit self, typed: Command) -> Text {
       tied = @design().ties[bobbin]
       @tie(bobbin, tied.without(bells else tied))
     }
+    :undo => @undo()
+    :clear => @change(Design(@design().floor))
     :check => @check()
     :guess(number) => @guess(@bobbin(number))
     :choices(number) => {
@@ -59,7 +66,7 @@ fn Game.obey(edit self, typed: Command) -> Text {
     :hint => view.hint(hints.hint(@design()))
     :show => @show()
     :list_floors => @list_floors()
-    :go_to(number) => @go_to(index_of("floor", number, @designs.size))
+    :go_to(number) => @go_to(index_of("floor", number, @floors.size))
     :help => view.help
     :quit => {
       @is_over = true
@@ -68,7 +75,7 @@ fn Game.obey(edit self, typed: Command) -> Text {
   }
 }
 
-fn Game.design(self) -> read Design { @designs[@level] }
+fn Game.design(self) -> read Design { @floors[@level].design }
 
 fn Game.bobbin(self, number: Int) -> Bobbin { index_of("bobbin", number, @design().ties.size) }
 
@@ -79,15 +86,15 @@ fn Game.show(self) -> Text {
 
 fn Game.list_floors(self) -> Text {
   var lines = List<Text>()
-  for level, design in @designs {
-    lines.push(view.floor_entry(level, design.floor, level == @level, @cleared.has(level)))
+  for level, progress in @floors {
+    lines.push(view.floor_entry(level, progress.design.floor, level == @level, progress.is_cleared))
   }
 
   lines.join("\n")
 }
 
 fn Game.go_to(edit self, level: Size) -> Text {
-  require level < @designs.size
+  require level < @floors.size
 
   if level != @level { @drill = none }
   @level = level
@@ -97,15 +104,25 @@ fn Game.go_to(edit self, level: Size) -> Text {
 fn Game.tie(edit self, bobbin: Bobbin, wanted: Bells) -> Text {
   var changed = copy @design()
   changed.tie(bobbin, wanted) catch reason { return view.refusal(@design(), bobbin, reason) }
+  @change(changed)
+}
+
+fn Game.change(edit self, take changed: Design) -> Text {
+  if changed == @design() { return view.chart(changed) }
+
+  @floors[@level].earlier.push(@floors[@level].design)
   @adopt(changed)
+}
+
+fn Game.undo(edit self) -> Text {
+  previous = @floors[@level].earlier.pop() else return view.nothing_to_undo
+  @adopt(previous)
 }
 
 // Every change to the cords goes through here.
 fn Game.adopt(edit self, take changed: Design) -> Text {
-  if changed == @design() { return view.chart(changed) }
-
   notice = if @drill.take() is none { "" } else { "{view.drill_called_off}\n\n" }
-  @designs[@level] = changed
+  @floors[@level].design = changed
   notice + view.chart(@design())
 }
 
@@ -121,7 +138,7 @@ fn Game.check(edit self) -> Text {
 fn Game.stage_break(edit self) -> Text {
   proved require is_reliable(@design())
 
-  staged = stage(@designs[@level], edit @rng)
+  staged = stage(@floors[@level].design, edit @rng)
   @drill = staged
   view.alarm(staged)
 }
@@ -132,15 +149,15 @@ fn Game.guess(edit self, bobbin: Bobbin) -> Text {
     return "{view.wrong_guess(staged, bobbin)}\n\n{@stage_break()}"
   }
 
-  @cleared.add(@level)
+  @floors[@level].is_cleared = true
   "{view.right_guess(staged)}\n\n{@move_on()}"
 }
 
 // Goes up to the next floor that isn't cleared, starting again from the bottom if need be.
 fn Game.move_on(edit self) -> Text {
-  for step in 1..@designs.size {
-    level = (@level + step) % @designs.size
-    if not @cleared.has(level) { return @go_to(level) }
+  for step in 1..@floors.size {
+    level = (@level + step) % @floors.size
+    if not @floors[level].is_cleared { return @go_to(level) }
   }
 
   @is_over = true

@@ -112,7 +112,7 @@ test "a wrong answer is explained, and another break is staged" (seed: Int) {
     "No. Bobbin {wrong} is tied to {game.design().ties[wrong - 1]}, so it can't ring "
       + "{peal_in(alarm)}.\nIt was bobbin {answer}. Listen again."
   )
-  expect game.cleared.is_empty()
+  expect not game.floors[0].is_cleared
   expect game.play("{game.culprit(reply)}").starts_with("Yes")
 }
 
@@ -148,4 +148,17 @@ test "the game ends when every floor is cleared, whichever the player starts on"
   }
 
   expect game.is_over and reply.ends_with(view.finale)
+}
+
+test "undo takes back ties and clears, and skips what changed nothing" {
+  expect reply_to("1 A; 2 B; clear; show") == reply_to("show")
+  expect reply_to("1 A; 2 B; clear; undo") == reply_to("1 A; 2 B")
+  expect reply_to("1 A; 2 B; 2 B; 2 C; undo") == reply_to("1 A")
+  expect reply_to("1 A; undo; undo") == view.nothing_to_undo
+}
+
+test "each floor has its own undo, which calls off a staged break" {
+  expect reply_to("1 A; floor 2; undo") == view.nothing_to_undo
+  expect reply_to("1 A; 2 B; floor 2; 1 B; floor 1; undo") == reply_to("1 A")
+  expect reply_to("{first_floor_solved}; check; {each("undo", "clear")}; 1") == view.no_drill
 }

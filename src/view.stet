@@ -20,6 +20,8 @@ pub const welcome = """
 pub const help = """
   tie 3 AB    Tie bobbin 3 to bells A and B, and no others. "3 AB" will do.
   untie 3     Take off bobbin 3's cords. "untie 3 B" takes off just one.
+  clear       Take off every cord on this floor.
+  undo        Take back the last change on this floor.
   check       Hunt for two breaks that could sound alike.
   guess 3     Name the bobbin that snapped, once a break is staged. "3" will do.
   choices 3   List the combinations that bobbin 3 could have, as things stand.
@@ -32,6 +34,7 @@ pub const help = """
   bell that's too far away.
   """
 
+pub const nothing_to_undo = "There's nothing to undo on this floor."
 pub const not_understood = `I didn't follow that. Try "tie 1 AB", or "help".`
 
 pub fn no_such(noun: Str, number: Int, count: Size) -> Text {
