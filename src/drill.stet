@@ -11,11 +11,17 @@ pub type Drill { pub readonly design: Design, pub readonly snap: Break }
   claim is_reliable(@design)
   claim can_happen(@design, @snap)
 
-pub fn stage(design: Design, edit rng: random.Rng) -> Drill {
+// `revealed` is a bobbin that was just given away as an answer, and so is passed over.
+pub fn stage(design: Design, edit rng: random.Rng, revealed: Bobbin? = none) -> Drill {
   proved require is_reliable(design)
   claim result.design == design
 
-  bobbin = rng.below(design.ties.size)
+  count = design.ties.size
+  bobbin = if revealed is some(last) and count > 1 {
+    (last + 1 + rng.below(count - 1)) % count
+  } else {
+    rng.below(count)
+  }
 
   // A stuck bell is the point of the harder floors, so it's usually one that should have rung.
   var fault = Fault.all_ring

@@ -131,14 +131,14 @@ fn Game.check(edit self) -> Text {
   if not flaws.is_empty() { return view.rejection(@design(), flaws) }
 
   // Checking again repeats the break, so the player can't fish for an easier one.
-  alarm = if @drill is some(staged) { view.alarm(staged) } else { @stage_break() }
+  alarm = if @drill is some(staged) { view.alarm(staged) } else { @stage_break(none) }
   "{view.passed}\n\n{alarm}"
 }
 
-fn Game.stage_break(edit self) -> Text {
+fn Game.stage_break(edit self, revealed: Bobbin?) -> Text {
   proved require is_reliable(@design())
 
-  staged = stage(@floors[@level].design, edit @rng)
+  staged = stage(@floors[@level].design, edit @rng, revealed)
   @drill = staged
   view.alarm(staged)
 }
@@ -146,7 +146,7 @@ fn Game.stage_break(edit self) -> Text {
 fn Game.guess(edit self, bobbin: Bobbin) -> Text {
   staged = @drill.take() else return view.no_drill
   if not staged.accepts(bobbin) {
-    return "{view.wrong_guess(staged, bobbin)}\n\n{@stage_break()}"
+    return "{view.wrong_guess(staged, bobbin)}\n\n{@stage_break(staged.snap.bobbin)}"
   }
 
   @floors[@level].is_cleared = true

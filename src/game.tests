@@ -38,6 +38,10 @@ test "a refused tie leaves the old cords" {
   expect reply_to("1 A; 2 A; 3 B; 3 AC; show") == reply_to("1 A; 2 A; 3 B; show")
 }
 
+test "each floor's opening fits 80 columns" {
+  expect reply_to("floor {each(1..=mill.floors.size)}").lines().all(line => line.size <= 80)
+}
+
 test "numbers are checked" {
   expect reply_to("tie 6 A") == "There's no bobbin 6. They run from 1 to 5."
   expect reply_to("untie 0") == "There's no bobbin 0. They run from 1 to 5."
@@ -113,6 +117,7 @@ test "a wrong answer is explained, and another break is staged" (seed: Int) {
       + "{peal_in(alarm)}.\nIt was bobbin {answer}. Listen again."
   )
   expect not game.floors[0].is_cleared
+  expect game.culprit(reply) != answer
   expect game.play("{game.culprit(reply)}").starts_with("Yes")
 }
 

@@ -4,28 +4,28 @@ import ./floor { Floor }
 pub const floors: List<Floor> = [
   Floor(
     "The Winding Shed",
-    "Give each bobbin a combination of its own. Two bells together count as a new sound.",
+    "Give each bobbin a combination of its own.\nTwo bells together count as a new sound.",
     may_stick: false,
     limits: [2, 3, 2],
     reaches: "AB AB ABC BC BC",
   ),
   Floor(
     "The Carding Room",
-    "Three bells make only seven combinations. Start with the bobbins that have the least reach.",
+    "Three bells make only seven combinations.\nStart with the bobbins that have the least reach.",
     may_stick: false,
     limits: [4, 4, 4],
     reaches: "AB A ABC AC AB BC AC",
   ),
   Floor(
     "The Roving Gallery",
-    "Cords are scarce here. Work out which bell has to fill up, and keep the others off it.",
+    "Cords are scarce here.\nWork out which bell has to fill up, and keep the others off it.",
     may_stick: false,
     limits: [4, 4, 5, 4],
     reaches: "A AB ABC ABD AD BC BD BCD CD D",
   ),
   Floor(
     "The Long Room",
-    "Eighteen bobbins share five bells. Every cord that you waste will be missed at the far end.",
+    "Eighteen bobbins share five bells.\nEvery cord that you waste will be missed at the far end.",
     may_stick: false,
     limits: [6, 6, 7, 8, 7],
     reaches: "A AB AC ABC ABCD ABCE C BD BCD ABDE BCE CD BE BCDE BCDE D CE E",
