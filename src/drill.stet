@@ -44,7 +44,6 @@ pub fn Drill.accepts(self, guess: Bobbin) -> Bool {
   // Nobody is marked wrong for a bobbin that could have rung that way, or right for one that
   // couldn't.
   claim result == (explain(@design.ties[guess], @heard(), @design.floor.may_stick) is not none)
-  claim result == (guess == @snap.bobbin)
 
   spec reason = explain(@design.ties[guess], @heard(), @design.floor.may_stick)
   prove if reason is some(fault) { can_happen(@design, Break { bobbin: guess, fault }) }
