@@ -1,4 +1,4 @@
-import ./helpers { model_sounds }
+import ./helpers { model_passes, model_sounds }
 
 // Plays the lines, which are separated by semicolons, and returns the last reply.
 fn Game.play(edit self, lines: Str) -> Text {
@@ -166,4 +166,55 @@ test "each floor has its own undo, which calls off a staged break" {
   expect reply_to("1 A; floor 2; undo") == view.nothing_to_undo
   expect reply_to("1 A; 2 B; floor 2; 1 B; floor 1; undo") == reply_to("1 A")
   expect reply_to("{first_floor_solved}; check; {each("undo", "clear")}; 1") == view.no_drill
+}
+
+// Every command, with small numbers so that they often name a real bobbin or floor.
+type Number = Int where 0 <= it <= 9
+
+type Move =
+  | tie(Number, u8)
+  | untie(Number)
+  | go_to(Number)
+  | guess(Number)
+  | choices(Number)
+  | follow_hint
+  | undo
+  | clear
+  | check
+
+fn Game.line_for(self, move: Move) -> Text {
+  match move {
+    :tie(number, bits) => "tie {number} {Bells { bits }}"
+    :untie(number) => "untie {number}"
+    :go_to(number) => "floor {number}"
+    :guess(number) => "guess {number}"
+    :choices(number) => "choices {number}"
+    :follow_hint => match hints.hint(@design()) {
+      :untie(bobbin) => "untie {bobbin + 1}"
+      :tie(bobbin, bells) => "tie {bobbin + 1} {bells}"
+      :ready => "check"
+    }
+    :undo => "undo"
+    :clear => "clear"
+    :check => "check"
+  }
+}
+
+test "whatever is played, only a guess on a passing design clears a floor" (
+  moves: List<Move>,
+  starts_solved: Bool,
+) {
+  var game = Game(1)
+  if starts_solved { _ = game.play("{first_floor_solved}; check") }
+  for move in moves {
+    before = copy game
+    expect not game.respond(game.line_for(move)).is_empty()
+    for level, progress in game.floors {
+      expect progress.design.floor == mill.floors[level]
+      if progress.is_cleared != before.floors[level].is_cleared {
+        ties = progress.design.ties.map(tied => "{tied}")
+        expect move is :guess(_) and model_passes(ties, mill.floors[level].may_stick)
+      }
+    }
+  }
 }

@@ -1,4 +1,4 @@
-import ./helpers { free_design, model_passes }
+import ./helpers { free_design, model_passes, model_sounds }
 
 fn snap(bobbin: Bobbin, fault: Fault = :all_ring) -> Break { Break { bobbin, fault } }
 
@@ -26,4 +26,34 @@ test "the verdict is the model's" (first: Bells, rest: List<Bells>, may_stick: B
   ties = (rest + [first]).map(tied => "{tied}")
   written = ties.map(tied => if tied.is_empty() { "-" } else { tied[..] }).join(" ")
   expect inspect(free_design(written, may_stick)).is_empty() == model_passes(ties, may_stick)
+}
+
+// With only four bells, most designs have several flaws.
+type FourBells = u8 where 1 <= it <= 15
+
+test "no troublesome bobbin is left out" (
+  first: FourBells,
+  rest: List<FourBells>,
+  may_stick: Bool,
+) {
+  ties = (rest + [first]).map(bits => "{Bells { bits }}")
+  sounds = ties.map(tied => model_sounds(tied, may_stick))
+  var expected = List<List<Int>>()
+  for a, mine in sounds {
+    if mine.has("") { expected.push([a]) }
+    for b, theirs in sounds {
+      are_heard = not mine.has("") and not theirs.has("")
+      if a < b and are_heard and mine.any(sound => theirs.has(sound)) { expected.push([a, b]) }
+    }
+  }
+
+  var named = List<List<Int>>()
+  for flaw in inspect(free_design(ties.join(" "), may_stick)) {
+    match flaw {
+      :unheard(one) => named.push([one.bobbin])
+      :alike(one, other) => named.push([one.bobbin, other.bobbin])
+    }
+  }
+
+  expect named == expected
 }

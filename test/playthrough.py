@@ -1,0 +1,57 @@
+#!/usr/bin/env python3
+"""Plays the built game through pipes, knowing only what it prints, and then gives it huge input."""
+import os
+import re
+import subprocess
+
+PROGRAM = os.environ["PROGRAM"]
+game = subprocess.Popen([PROGRAM], stdin=subprocess.PIPE, stdout=subprocess.PIPE, text=True)
+
+
+def read_until(start):
+    """Returns the lines up to and including the first that begins with `start`."""
+    lines = []
+    while not lines or not lines[-1].strip().startswith(start):
+        line = game.stdout.readline()
+        assert line, f"the game ended before {start!r}: {lines}"
+        lines.append(line.rstrip("\n"))
+    return lines
+
+
+def say(line, until):
+    game.stdin.write(line + "\n")
+    game.stdin.flush()
+    return read_until(until)
+
+
+def sounds(tied, may_stick):
+    return {tied} | ({tied.replace(bell, "") for bell in tied} if may_stick else set())
+
+
+for floor in range(1, 9):
+    chart = read_until("limit")
+    heading = next(line for line in chart if line.startswith(f"Floor {floor},"))
+    may_stick = "may stick" in heading
+    while step := re.search(r"Tie bobbin (\d+) to (\w+)", say("hint", "The overseer")[-1]):
+        chart = say(f"tie {step[1]} {step[2]}", "limit")
+
+    rows = [line.split() for line in chart if re.match(r" +\d", line)]
+    ties = {row[0]: "".join(row[1:]).replace(".", "") for row in rows}
+    for bell, limit in zip("ABCDEFGH", chart[-1].split()[1:]):
+        assert sum(bell in tied for tied in ties.values()) <= int(limit)
+
+    possible = [sound for tied in ties.values() for sound in sounds(tied, may_stick)]
+    assert "" not in possible and len(set(possible)) == len(possible)
+
+    heard = "".join(re.findall(r"\(\( (\w) \)\)", "\n".join(say("check", "Which bobbin"))))
+    [culprit] = [bobbin for bobbin, tied in ties.items() if heard in sounds(tied, may_stick)]
+    say(culprit, f"Yes, it was bobbin {culprit}")
+
+assert "The mill is yours" in game.stdout.read()
+assert game.wait(10) == 0
+
+# A very long game on the largest floor, and then a very long line.
+lines = "floor 8\n" + "2 AB\n2 AD\ncheck\n" * 10_000 + "2 " + "A " * 2_000_000 + "\nquit\n"
+ran = subprocess.run([PROGRAM], input=lines, capture_output=True, text=True, timeout=60, check=True)
+assert ran.stdout.count("The design is rejected.") == 10_000
+assert ran.stdout.endswith("The mill falls quiet.\n\n")
