@@ -12,3 +12,14 @@
 4. No bell carries more cords than its limit, and no cord goes to a bell that's out of reach.
 5. A break is staged only on a design that passes, and its ringing fits exactly one bobbin, which is the answer that's accepted.
 6. Every floor can be solved.
+
+## Other rules that a player would notice
+- A tie that's out of reach or over a limit is refused whole, and at once. A tie that rings like another is allowed until `check`.
+- A bobbin that can go unheard is reported for that alone, and not also for ringing like others.
+- Where bells may stick, three staged breaks in four have one of the bobbin's own bells stuck.
+- A staged break stays the same until it's answered. Changing the cords or the floor calls it off.
+- A wrong guess reveals the answer, and stages a break at a different bobbin. There's no penalty.
+- A right guess moves to the next floor that isn't cleared, going round to the first. The game ends when all are cleared, on `quit`, or when the input ends.
+- Each floor keeps its own cords and its own undo history for the whole visit. A cleared floor stays cleared.
+- A hint keeps the player's cords if any passing design does. Otherwise it names the first bobbin that can't stay along with those before it.
+- Commands and bells may be in either case, and an empty line shows the floor again.
