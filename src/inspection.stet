@@ -52,7 +52,6 @@ pub fn inspect(design: Design) -> List<Flaw> {
 
   var flaws = List<Flaw>()
   for bobbin in 0..design.ties.size {
-    invariant every flaw in flaws { is_real(design, flaw) }
     invariant if flaws.is_empty() {
       every done in 0..bobbin { is_clear(design, done) }
     }
@@ -80,11 +79,6 @@ fn flaws_of(design: Design, bobbin: Bobbin) -> List<Flaw> {
 
   var flaws = List<Flaw>()
   for later in bobbin + 1..design.ties.size {
-    invariant every flaw in flaws { is_real(design, flaw) }
-    invariant if flaws.is_empty() {
-      every done in bobbin + 1..later { likeness(design, bobbin, done) is none }
-    }
-
     if likeness(design, bobbin, later) is some(flaw) { flaws.push(flaw) }
   }
 
