@@ -44,17 +44,52 @@ pub spec fn is_real(design: Design, flaw: Flaw) -> Bool {
   }
 }
 
+pub spec fn can_go_unheard(design: Design, bobbin: Bobbin) -> Bool {
+  any fault: Fault { is_real(design, :unheard(Break { bobbin, fault })) }
+}
+
+pub spec fn can_ring_alike(design: Design, first: Bobbin, second: Bobbin) -> Bool {
+  any a: Fault, b: Fault {
+    is_real(design, :alike(Break { bobbin: first, fault: a }, Break { bobbin: second, fault: b }))
+  }
+}
+
+// What a rejection has to say of a bobbin: that it can go unheard, or else each later bobbin that
+// it can ring like, apart from those that can go unheard themselves.
+pub spec fn names_trouble(flaws: [Flaw], design: Design, bobbin: Bobbin) -> Bool {
+  if can_go_unheard(design, bobbin) {
+    any flaw in flaws { flaw is :unheard(snap) and snap.bobbin == bobbin }
+  } else {
+    every later in bobbin + 1..design.ties.size {
+      if can_ring_alike(design, bobbin, later) and not can_go_unheard(design, later) {
+        names_pair(flaws, bobbin, later)
+      }
+    }
+  }
+}
+
+pub spec fn names_pair(flaws: [Flaw], first: Bobbin, second: Bobbin) -> Bool {
+  any flaw in flaws {
+    flaw is :alike(a, b) and a.bobbin == first and b.bobbin == second
+  }
+}
+
 // Lists each bobbin that can go unheard, and each pair of the others that can ring alike. The
 // design passes if there are none.
 pub fn inspect(design: Design) -> List<Flaw> {
   claim result.is_empty() == is_reliable(design)
   claim every flaw in result { is_real(design, flaw) }
 
+  // No troublesome bobbin or pair is left out.
+  claim every bobbin in 0..design.ties.size { names_trouble(result, design, bobbin) }
+
   var flaws = List<Flaw>()
   for bobbin in 0..design.ties.size {
     invariant if flaws.is_empty() {
       every done in 0..bobbin { is_clear(design, done) }
     }
+
+    invariant every done in 0..bobbin { names_trouble(flaws, design, done) }
 
     flaws.append(flaws_of(design, bobbin))
   }
@@ -74,11 +109,16 @@ fn flaws_of(design: Design, bobbin: Bobbin) -> List<Flaw> {
 
   claim every flaw in result { is_real(design, flaw) }
   claim if result.is_empty() { is_clear(design, bobbin) }
+  claim names_trouble(result, design, bobbin)
 
   if silence(design, bobbin) is some(flaw) { return [flaw] }
 
   var flaws = List<Flaw>()
   for later in bobbin + 1..design.ties.size {
+    invariant every done in bobbin + 1..later {
+      if likeness(design, bobbin, done) is not none { names_pair(flaws, bobbin, done) }
+    }
+
     if likeness(design, bobbin, later) is some(flaw) { flaws.push(flaw) }
   }
 
@@ -88,12 +128,17 @@ fn flaws_of(design: Design, bobbin: Bobbin) -> List<Flaw> {
 fn silence(design: Design, bobbin: Bobbin) -> Flaw? {
   require bobbin < design.ties.size
 
+  claim (result is not none) == can_go_unheard(design, bobbin)
+
   fault = try explain(design.ties[bobbin], no_bells, design.floor.may_stick)
   :unheard(Break { bobbin, fault })
 }
 
 fn likeness(design: Design, first: Bobbin, second: Bobbin) -> Flaw? {
   require first < second < design.ties.size
+
+  claim (result is not none)
+    == (can_ring_alike(design, first, second) and not can_go_unheard(design, second))
 
   // A bobbin that can go unheard has to be retied anyway, so that's all that is said about it.
   if silence(design, second) is not none { return none }
