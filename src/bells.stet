@@ -48,6 +48,9 @@ pub fn Bells.is_within(self, other: Bells) -> Bool {
 }
 
 pub fn Bells.list(self) -> List<Bell> {
+  claim every bell: Bell { result.has(bell) == @has(bell) }
+  claim every at in 1..result.size { result[at - 1] < result[at] }
+
   var members = List<Bell>()
   for bell in 0..max_bells {
     if @has(bell) { members.push(bell) }

@@ -15,6 +15,10 @@ pub type Drill { pub readonly design: Design, pub readonly snap: Break }
 pub fn stage(design: Design, edit rng: random.Rng, revealed: Bobbin? = none) -> Drill {
   proved require is_reliable(design)
   claim result.design == design
+  claim if design.ties.size > 1 { revealed != result.snap.bobbin }
+
+  // A bell that's staged as stuck is one that should have rung.
+  claim if result.snap.fault is :stuck(bell) { design.ties[result.snap.bobbin].has(bell) }
 
   count = design.ties.size
   bobbin = if revealed is some(last) and count > 1 {

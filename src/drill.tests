@@ -24,3 +24,39 @@ test "any break may be staged, and a bell sticks only where it's allowed to" {
   expect ringings("AB CD", false) == ["AB", "CD"]
   expect ringings("AB CD", true) == ["A", "AB", "B", "C", "CD", "D"]
 }
+
+// Stages 12,000 drills, and counts each ringing.
+fn tally(ties: Str, may_stick: Bool, revealed: Bobbin?) -> Map<Text, Int> {
+  design = free_design(ties, may_stick)
+  var rng = random.new(1), counts = Map<Text, Int>()
+  for _ in 0..12_000 {
+    counts.increment("{stage(design, edit rng, revealed).heard()}")
+  }
+
+  counts
+}
+
+// Chance moves such a count by about 50. If two in three stuck, or four in five, it would be off
+// by 600 or more.
+fn is_about(count: Int?, expected: Int) -> Bool { ((count else 0) - expected).abs() < 200 }
+
+test "three staged breaks in four have one of the bobbin's own bells stuck" {
+  counts = tally("AB CD EFGH", true, revealed: each<Bobbin?>(none, 0, 2))
+  with_all_ringing = ["AB", "CD", "EFGH"].sum(whole => counts.get(whole) else 0)
+  expect is_about(12_000 - with_all_ringing, 9_000)
+}
+
+test "no bobbin is favored" {
+  sound = tally("A B C", false, revealed: none)
+  expect is_about(sound.get(each("A", "B", "C")), 4_000)
+}
+
+test "after an answer is revealed, the other bobbins share the breaks" {
+  counts = tally("A B C", false, revealed: 1)
+  expect is_about(counts.get("A"), 6_000) and is_about(counts.get("C"), 6_000)
+}
+
+test "each of a bobbin's bells sticks as often as the others" {
+  counts = tally("ABC", true, revealed: 0)
+  expect ["AB", "AC", "BC"].all(heard => is_about(counts.get(heard), 3_000))
+}
