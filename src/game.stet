@@ -13,6 +13,7 @@ import ./view
 
 // How far the player has got with one floor. `earlier` has the designs that undo goes back to.
 type Progress { design: Design, earlier: List<Design> = [], is_cleared: Bool = false }
+  claim every undone in @earlier { undone.floor == @design.floor }
 
 pub type Game {
   floors: List<Progress>,
@@ -23,6 +24,13 @@ pub type Game {
 } where level < floors.size
   // A staged break is always about the cords that the player sees.
   claim if @drill is some(staged) { staged.design == @floors[@level].design }
+  // Nothing changes a floor's reaches or limits, or whether its bells may stick.
+  claim every method {
+    @floors.size == old @floors.size
+      and every level, was in old @floors { @floors[level].design.floor == was.design.floor }
+  }
+  // Only a guess changes which floors are cleared.
+  claim every method except [respond, obey, guess] { clears_only(old self, self, false) }
 
 // The player gave a number that isn't from 1 to `count`.
 type NoSuch { noun: Text, number: Int, count: Size }
@@ -34,6 +42,12 @@ fn index_of(noun: Str, number: Int, count: Size) -> Size {
 }
 
 pub fn Game.new(seed: Int) -> Game {
+  claim result.floors.size == mill.floors.size and every level, progress in result.floors {
+    progress.design.floor == mill.floors[level] and not progress.is_cleared
+  }
+
+  claim result.drill is none and not result.is_over
+
   Game {
     floors: mill.floors.map(floor => Progress { design: Design(floor) }),
     rng: random.new(seed),
@@ -42,12 +56,31 @@ pub fn Game.new(seed: Int) -> Game {
 
 pub fn Game.opening(self) -> Text { "{view.welcome}\n\n{@show()}" }
 
+// The command names the bobbin whose break is staged. A Drill's design always passes.
+spec fn is_right_answer(game: Game, typed: Command) -> Bool {
+  typed is :guess(number) and game.drill is some(staged) and number == staged.snap.bobbin + 1
+}
+
+// The same floors are cleared as before, along with the player's if `is_won`.
+spec fn clears_only(before: Game, after: Game, is_won: Bool) -> Bool {
+  after.floors.size == before.floors.size and every level, was in before.floors {
+    after.floors[level].is_cleared == (was.is_cleared or (is_won and level == before.level))
+  }
+}
+
 pub fn Game.respond(edit self, line: Str) -> Text {
+  spec said = command.parse(line)
+
+  // The right answer clears the floor that the player is on, and nothing else clears any.
+  claim clears_only(old self, self, said is some(it) and is_right_answer(old self, it))
+
   typed = command.parse(line) else return view.not_understood
   @obey(typed) catch e { view.no_such(e.noun, e.number, e.count) }
 }
 
 fn Game.obey(edit self, typed: Command) -> Text {
+  claim clears_only(old self, self, is_right_answer(old self, typed))
+
   match typed {
     :tie(number, bells) => @tie(@bobbin(number), bells)
     :untie(number, bells) => {
@@ -108,6 +141,8 @@ fn Game.tie(edit self, bobbin: Bobbin, wanted: Bells) -> Text {
 }
 
 fn Game.change(edit self, take changed: Design) -> Text {
+  proved require changed.floor == @design().floor
+
   if changed == @design() { return view.chart(changed) }
 
   @floors[@level].earlier.push(@floors[@level].design)
@@ -121,6 +156,8 @@ fn Game.undo(edit self) -> Text {
 
 // Every change to the cords goes through here.
 fn Game.adopt(edit self, take changed: Design) -> Text {
+  proved require changed.floor == @design().floor
+
   notice = if @drill.take() is none { "" } else { "{view.drill_called_off}\n\n" }
   @floors[@level].design = changed
   notice + view.chart(@design())
@@ -144,6 +181,8 @@ fn Game.stage_break(edit self, revealed: Bobbin?) -> Text {
 }
 
 fn Game.guess(edit self, bobbin: Bobbin) -> Text {
+  claim clears_only(old self, self, old @drill is some(held) and held.snap.bobbin == bobbin)
+
   staged = @drill.take() else return view.no_drill
   if not staged.accepts(bobbin) {
     return "{view.wrong_guess(staged, bobbin)}\n\n{@stage_break(staged.snap.bobbin)}"

@@ -6,7 +6,10 @@ import ./helpers { model_sounds }
 fn model_names(noun: Str, names: [Text]) -> Text {
   var text = if names.size == 1 { "{noun} " } else { "{noun}s " }
   for at, name in names {
-    if at > 0 { text.add(if at == names.size - 1 { " and " } else { ", " }) }
+    if at > 0 {
+      text.add(if at == names.size - 1 { " and " } else { ", " })
+    }
+
     text.add(name)
   }
 
@@ -40,6 +43,9 @@ pub fn model_rejection(ties: [Text], may_stick: Bool) -> Text {
     }
   }
 
-  if not untied.is_empty() { text.add("\n  No bell is tied to {model_names("bobbin", untied)}.") }
+  if not untied.is_empty() {
+    text.add("\n  No bell is tied to {model_names("bobbin", untied)}.")
+  }
+
   text
 }
