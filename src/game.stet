@@ -68,11 +68,33 @@ spec fn clears_only(before: Game, after: Game, is_won: Bool) -> Bool {
   }
 }
 
+// A design that passes gets its break, which is the one that was waiting if there was one. Any
+// other design gets a rejection with all of its flaws.
+spec fn answers_check(before: Game, after: Game, reply: Str) -> Bool {
+  design = before.design()
+  after.level == before.level and after.design() == design and match after.drill {
+    some(staged) => is_reliable(design)
+      and (before.drill is none or before.drill == staged)
+      and reply == "{view.passed}\n\n{view.alarm(staged)}"
+    none => not is_reliable(design) and reply == view.rejection(design, inspect(design))
+  }
+}
+
+// A wrong guess stages another break on the same cords, at a different bobbin.
+spec fn restages(before: Game, after: Game) -> Bool {
+  before.drill is some(missed)
+    and after.drill is some(staged)
+    and after.level == before.level
+    and staged.design == missed.design
+    and (staged.snap.bobbin != missed.snap.bobbin or missed.design.ties.size == 1)
+}
+
 pub fn Game.respond(edit self, line: Str) -> Text {
   spec said = command.parse(line)
 
   // The right answer clears the floor that the player is on, and nothing else clears any.
   claim clears_only(old self, self, said is some(it) and is_right_answer(old self, it))
+  claim if said == :check { answers_check(old self, self, result) }
 
   typed = command.parse(line) else return view.not_understood
   @obey(typed) catch e { view.no_such(e.noun, e.number, e.count) }
@@ -80,6 +102,7 @@ pub fn Game.respond(edit self, line: Str) -> Text {
 
 fn Game.obey(edit self, typed: Command) -> Text {
   claim clears_only(old self, self, is_right_answer(old self, typed))
+  claim if typed is :check { succeeds and answers_check(old self, self, result) }
 
   match typed {
     :tie(number, bells) => @tie(@bobbin(number), bells)
@@ -164,6 +187,8 @@ fn Game.adopt(edit self, take changed: Design) -> Text {
 }
 
 fn Game.check(edit self) -> Text {
+  claim answers_check(old self, self, result)
+
   flaws = inspect(@design())
   if not flaws.is_empty() { return view.rejection(@design(), flaws) }
 
@@ -182,6 +207,7 @@ fn Game.stage_break(edit self, revealed: Bobbin?) -> Text {
 
 fn Game.guess(edit self, bobbin: Bobbin) -> Text {
   claim clears_only(old self, self, old @drill is some(held) and held.snap.bobbin == bobbin)
+  claim if old @drill is some(held) and held.snap.bobbin != bobbin { restages(old self, self) }
 
   staged = @drill.take() else return view.no_drill
   if not staged.accepts(bobbin) {
