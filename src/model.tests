@@ -1,6 +1,79 @@
 // A plain model of what the game should print. It works on letters, and calls none of the game's
 // code. `ties` has each bobbin's bells in alphabetical order, and is "" for one that's untied.
+import ./floor { Floor }
 import ./helpers { model_sounds }
+
+const alphabet = "ABCDEFGH"
+
+// One floor of a visit. `history` has its ties after each change, with the current ones last.
+pub data ModelFloor {
+  may_stick: Bool,
+  limits: List<Size>,
+  reaches: List<Text>,
+  history: List<List<Text>>,
+  is_cleared: Bool = false,
+}
+
+pub fn ModelFloor.new(floor: Floor) -> ModelFloor {
+  ModelFloor {
+    may_stick: floor.may_stick,
+    limits: floor.limits,
+    reaches: floor.reaches.map(reach => "{reach}"),
+    history: [floor.reaches.map(_ => "")],
+  }
+}
+
+pub fn ModelFloor.ties(self) -> List<Text> { @history[@history.size - 1] }
+
+pub fn ModelFloor.chart(self) -> Text {
+  ties = @ties()
+  var rows: List<Text> = ["    bell "]
+  for bobbin in 0..ties.size { rows.push("{bobbin + 1} ".pad_start(9)) }
+  rows.append(["   cords ", "   limit "])
+  for at, limit in @limits {
+    bell = alphabet[at..at + 1]
+    rows[0].add("  {bell}")
+    for bobbin, tied in ties {
+      untied = if @reaches[bobbin].contains(bell) { "  ." } else { "   " }
+      rows[bobbin + 1].add(if tied.contains(bell) { "  {bell}" } else { untied })
+    }
+
+    rows[ties.size + 1].add("{ties.count(tied => tied.contains(bell))}".pad_start(3))
+    rows[ties.size + 2].add("{limit}".pad_start(3))
+  }
+
+  rows.map(row => row.trim_end()).join("\n")
+}
+
+// Returns why the bobbin can't have these bells, or none if it can.
+pub fn ModelFloor.refusal(self, bobbin: Size, wanted: Str) -> Text? {
+  reach = @reaches[bobbin]
+  too_far = letters_of(wanted).filter(bell => not reach.contains(bell))
+  if not too_far.is_empty() {
+    return "Bobbin {bobbin + 1} can't reach {model_names("bell", too_far)}. "
+      + "It reaches only {model_names("bell", letters_of(reach))}."
+  }
+
+  var lines = List<Text>()
+  for at, limit in @limits {
+    bell = alphabet[at..at + 1]
+    var others = List<Text>()
+    for other, tied in @ties() {
+      if other != bobbin and tied.contains(bell) { others.push("{other + 1}") }
+    }
+
+    if wanted.contains(bell) and others.size >= limit {
+      lines.push(
+        "Bell {bell} has no room for bobbin {bobbin + 1}. "
+          + "It's at its limit, with {model_names("bobbin", others)}."
+      )
+    }
+  }
+
+  if lines.is_empty() { none } else { lines.join("\n") }
+}
+
+pub fn letters_of(bells: Str) -> List<Text> { bells.char_list().map(bell => "{bell}") }
 
 // Names things as in "bell A" or "bobbins 1, 2 and 3".
 fn model_names(noun: Str, names: [Text]) -> Text {

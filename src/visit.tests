@@ -1,0 +1,195 @@
+// Plays long random visits to the mill, and compares every reply with the model's. The referee
+// knows only what's typed and what's printed.
+import random
+import ./game { Game }
+import ./helpers { model_passes, model_sounds }
+import ./mill
+import ./model { ModelFloor, letters_of, model_break, model_rejection }
+import ./view
+
+const solutions: List<Text> = [
+  "A B AB C BC",
+  "B A ABC C AB BC AC",
+  "A B AC AB AD C BD BC CD D",
+  "A B AC AB AD AE C BD BCD ADE BC CD BE DE CDE D CE E",
+  "AB CD ACE ADF BCF BDE EF",
+  "ABC AE ACDE CD BDE ABEF BCDF ADF CEF BF",
+  "ABE BCD AD ACDE ABCG ABDF BF AFG DEG CEF BEFG CG CDFG",
+  "BC AE ABCE BDE ABG ADF BCDF ABDH CDG ACH CEF BEFG ADEG DH AFGH DEFH BCGH BFH EGH FG",
+]
+
+// A break that's waiting for an answer, and the one bobbin that can ring like that.
+data Alarm { heard: Text, culprit: Size }
+
+fn Alarm.words(self) -> Text {
+  peal = letters_of(@heard).map(bell => "(( {bell} ))").join("  ")
+  "The spindles hum... SNAP!\n\n    {peal}\n\nWhich bobbin was it? Type its number."
+}
+
+type Referee { game: Game, floors: List<ModelFloor>, level: Size = 0, alarm: Alarm? = none }
+
+fn Referee.floor(self) -> read ModelFloor { @floors[@level] }
+
+// Reads the new break that a reply ends with.
+fn Referee.listen(edit self, reply: Str) -> Alarm {
+  peal = reply.lines().filter(line => line.contains("((")).join("")
+  heard = peal.words().filter(word => word.size == 1).join("")
+  sounds = @floor().ties().map(tied => model_sounds(tied, @floor().may_stick))
+  expect sounds.count(its => its.has(heard)) == 1
+  alarm = Alarm {
+    heard,
+    culprit: sounds.find_where(its => its.has(heard)) else panic("no culprit"),
+  }
+
+  @alarm = alarm
+  alarm
+}
+
+// The reply after a change to the cords.
+fn Referee.changed(edit self) -> Text {
+  notice = if @alarm.take() is none { "" } else { "{view.drill_called_off}\n\n" }
+  notice + @floor().chart()
+}
+
+fn Referee.expect_ties(edit self, line: Str, take ties: List<Text>) {
+  if ties == @floor().ties() {
+    expect @game.respond(line) == @floor().chart()
+  } else {
+    @floors[@level].history.push(ties)
+    expect @game.respond(line) == @changed()
+  }
+}
+
+fn Referee.tie(edit self, line: Str, bobbin: Size, wanted: Str) {
+  if @floor().refusal(bobbin, wanted) is some(refusal) {
+    expect @game.respond(line) == refusal
+  } else {
+    var ties = @floor().ties()
+    ties[bobbin] = wanted
+    @expect_ties(line, ties)
+  }
+}
+
+fn Referee.clear(edit self) { @expect_ties("clear", @floor().history[0]) }
+
+fn Referee.undo(edit self) {
+  if @floor().history.size == 1 {
+    expect @game.respond("undo") == view.nothing_to_undo
+  } else {
+    _ = @floors[@level].history.pop()
+    expect @game.respond("undo") == @changed()
+  }
+}
+
+fn Referee.solve(edit self) {
+  @clear()
+  for bobbin, tied in solutions[@level].words().list() { @tie("{bobbin + 1} {tied}", bobbin, tied) }
+  @check()
+  expect @alarm is not none
+}
+
+fn Referee.check(edit self) {
+  reply = @game.respond("check")
+  if model_passes(@floor().ties(), @floor().may_stick) {
+    alarm = if @alarm is some(waiting) { waiting } else { @listen(reply) }
+    expect reply == "{view.passed}\n\n{alarm.words()}"
+  } else {
+    expect reply == model_rejection(@floor().ties(), @floor().may_stick)
+  }
+}
+
+fn Referee.shown(self) -> Text {
+  shown = "{view.heading(@level, mill.floors[@level])}\n\n{@floor().chart()}"
+  if @alarm is some(alarm) { "{shown}\n\n{alarm.words()}" } else { shown }
+}
+
+fn Referee.go_to(edit self, level: Size) {
+  if level != @level { @alarm = none }
+  @level = level
+  expect @game.respond("floor {level + 1}") == @shown()
+}
+
+fn Referee.guess(edit self, bobbin: Size) {
+  reply = @game.respond("guess {bobbin + 1}")
+  alarm = @alarm.take() else {
+    expect reply == view.no_drill
+    return
+  }
+
+  ties = @floor().ties()
+  answer = model_break(ties, alarm.culprit, alarm.heard)
+  if bobbin != alarm.culprit {
+    next = @listen(reply)
+    expect next.culprit != alarm.culprit
+    expect reply
+      == "No. Bobbin {bobbin + 1} is tied to {ties[bobbin]}, so it can't ring {alarm.heard}.\n"
+        + "It was bobbin {answer}. Listen again.\n\n{next.words()}"
+    return
+  }
+
+  praise = "Yes, it was bobbin {answer}. {mill.floors[@level].name} is cleared!"
+  @floors[@level].is_cleared = true
+  if @floors.all(floor => floor.is_cleared) {
+    expect reply == "{praise}\n\n{view.finale}"
+  } else {
+    while @floor().is_cleared { @level = (@level + 1) % @floors.size }
+    expect reply == "{praise}\n\n{@shown()}"
+  }
+}
+
+fn Referee.list_floors(edit self) {
+  lines = @game.respond("floors").lines().map(line => "{line}")
+  expect lines.size == @floors.size
+  for level, line in lines {
+    expect line.starts_with(">") == (level == @level)
+    expect line.contains("[x] {level + 1}") == @floors[level].is_cleared
+  }
+}
+
+fn Referee.play_one(edit self, edit rng: random.Rng) {
+  bobbin = rng.below(@floor().reaches.size)
+  near = letters_of(@floor().reaches[bobbin]).filter(_ => rng.below(3) > 0).join("")
+  any_bells = letters_of("ABCDEFGH").filter(_ => rng.below(3) == 0).join("")
+  match rng.below(24) {
+    0..=7 if not near.is_empty() => @tie("tie {bobbin + 1} {near}", bobbin, near)
+    8 if not any_bells.is_empty() => @tie("tie {bobbin + 1} {any_bells}", bobbin, any_bells)
+    9 if not any_bells.is_empty() => {
+      left = letters_of(@floor().ties()[bobbin]).filter(bell => not any_bells.contains(bell))
+      @tie("untie {bobbin + 1} {any_bells}", bobbin, left.join(""))
+    }
+    10 => @tie("untie {bobbin + 1}", bobbin, "")
+    11 => @clear()
+    12 | 13 => @undo()
+    14 | 15 => @check()
+    16 => @solve()
+    17 => @go_to(rng.below(@floors.size))
+    18 | 19 => @guess(bobbin)
+    20 => @guess(@alarm?.culprit else bobbin)
+    21 => @list_floors()
+    else => {
+      // None of these changes anything, as the next `show` will tell.
+      idle: List<Text> = ["choices {bobbin + 1}", "help", "guess 0", "guess 21", "floor 9", "tie"]
+      _ = @game.respond(idle[rng.below(idle.size)])
+    }
+  }
+}
+
+test "every reply in a whole visit is the model's" (seed: Int) {
+  set_time_limit(120s)
+  var rng = random.new(seed)
+  var referee = Referee { game: Game(seed), floors: mill.floors.map(floor => ModelFloor(floor)) }
+  var turn = 0
+  while not referee.game.is_over {
+    turn += 1
+    referee.play_one(edit rng)
+    expect referee.game.respond("show") == referee.shown()
+
+    // Chance alone would seldom reach the end, so a floor is won now and then.
+    if turn % 20 == 0 and not referee.game.is_over {
+      referee.solve()
+      referee.guess(referee.alarm?.culprit else panic("a solution gets its break"))
+    }
+
+    expect referee.game.is_over == referee.floors.all(floor => floor.is_cleared)
+  }
+}
