@@ -26,6 +26,10 @@ pub fn Design.load(self, bell: Bell) -> Size { @ties.count(tied => tied.has(bell
 
 // Whether the bobbin could have a cord on this bell, as far as the bell's limit goes.
 pub fn Design.has_room(self, bobbin: Bobbin, bell: Bell) -> Bool {
+  require bobbin < @ties.size
+
+  claim never panics
+
   @ties[bobbin].has(bell) or @load(bell) < @floor.limit(bell)
 }
 

@@ -73,6 +73,25 @@ pub fn ModelFloor.refusal(self, bobbin: Size, wanted: Str) -> Text? {
   if lines.is_empty() { none } else { lines.join("\n") }
 }
 
+// What the bobbin could be tied to, with the fewest bells first, and then in alphabetical order.
+pub fn ModelFloor.choices(self, bobbin: Size) -> List<Text> {
+  var taken: List<Text> = [""]
+  for other, tied in @ties() {
+    if other != bobbin { taken.append(model_sounds(tied, @may_stick)) }
+  }
+
+  combinations_of(@reaches[bobbin])
+    .filter(wanted => not model_sounds(wanted, @may_stick).any(sound => taken.has(sound)))
+    .filter(wanted => @refusal(bobbin, wanted) is none)
+    .sorted_by(wanted => (wanted.size, wanted[..]))
+}
+
+fn combinations_of(bells: Str) -> List<Text> {
+  var found: List<Text> = [""]
+  for bell in letters_of(bells) { found.append(found.map(rest => rest + bell)) }
+  found
+}
+
 pub fn letters_of(bells: Str) -> List<Text> { bells.char_list().map(bell => "{bell}") }
 
 // Names things as in "bell A" or "bobbins 1, 2 and 3".

@@ -146,11 +146,21 @@ fn Referee.list_floors(edit self) {
   }
 }
 
+fn Referee.ask_choices(edit self, bobbin: Size) {
+  choices = @floor().choices(bobbin)
+  expect @game.respond("choices {bobbin + 1}")
+    == if choices.is_empty() {
+      "Nothing fits bobbin {bobbin + 1}. Another bobbin will have to give way."
+    } else {
+      "Bobbin {bobbin + 1} could have: {choices.join(" ")}"
+    }
+}
+
 fn Referee.play_one(edit self, edit rng: random.Rng) {
   bobbin = rng.below(@floor().reaches.size)
   near = letters_of(@floor().reaches[bobbin]).filter(_ => rng.below(3) > 0).join("")
   any_bells = letters_of("ABCDEFGH").filter(_ => rng.below(3) == 0).join("")
-  match rng.below(24) {
+  match rng.below(27) {
     0..=7 if not near.is_empty() => @tie("tie {bobbin + 1} {near}", bobbin, near)
     8 if not any_bells.is_empty() => @tie("tie {bobbin + 1} {any_bells}", bobbin, any_bells)
     9 if not any_bells.is_empty() => {
@@ -166,9 +176,10 @@ fn Referee.play_one(edit self, edit rng: random.Rng) {
     18 | 19 => @guess(bobbin)
     20 => @guess(@alarm?.culprit else bobbin)
     21 => @list_floors()
+    22..=24 => @ask_choices(bobbin)
     else => {
       // None of these changes anything, as the next `show` will tell.
-      idle: List<Text> = ["choices {bobbin + 1}", "help", "guess 0", "guess 21", "floor 9", "tie"]
+      idle: List<Text> = ["choices 0", "help", "guess 0", "guess 21", "floor 9", "tie"]
       _ = @game.respond(idle[rng.below(idle.size)])
     }
   }
