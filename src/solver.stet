@@ -2,7 +2,7 @@
 import ./bells { Bell, Bells, no_bells }
 import ./design { Design }
 import ./floor { Bobbin }
-import ./inspection { inspect, is_reliable }
+import ./inspection { Break, can_happen, inspect, is_reliable, sound_of }
 import ./ringing { Fault, explain, mix_up, ringing }
 
 // Whether the bobbin can be tied to these bells, and would then always be heard and never be
@@ -75,8 +75,22 @@ pub fn choices(design: Design, bobbin: Bobbin) -> List<Bells> {
 
 // The untied bobbin that has the fewest choices, with those choices.
 pub fn tightest(design: Design) -> (Bobbin, List<Bells>)? {
+  claim (result is none) == every tied in design.ties { not tied.is_empty() }
+  claim if result is some((bobbin, options)) {
+    bobbin < design.ties.size
+      and design.ties[bobbin].is_empty()
+      and every wanted: Bells { options.has(wanted) == is_choice(design, bobbin, wanted) }
+  }
+
   var best: (Bobbin, List<Bells>)? = none
   for bobbin, tied in design.ties {
+    invariant (best is none) == every done in 0..bobbin { not design.ties[done].is_empty() }
+    invariant if best is some((chosen, its)) {
+      chosen < design.ties.size
+        and design.ties[chosen].is_empty()
+        and every wanted: Bells { its.has(wanted) == is_choice(design, chosen, wanted) }
+    }
+
     if not tied.is_empty() { continue }
     options = choices(design, bobbin)
     if best is some((_, fewest)) and fewest.size <= options.size { continue }
@@ -86,20 +100,99 @@ pub fn tightest(design: Design) -> (Bobbin, List<Bells>)? {
   best
 }
 
+// `passing` is a design for the same floor that passes, and each bobbin that's tied in `design` has
+// exactly the same bells in it.
+pub spec fn completes(passing: Design, design: Design) -> Bool {
+  is_reliable(passing)
+    and passing.floor == design.floor
+    and every bobbin, tied in design.ties { tied.is_empty() or passing.ties[bobbin] == tied }
+}
+
 // Ties the untied bobbins so that the design passes, or returns none if that can't be done. The
 // bobbins that are tied already have to fit each other, or the search is slow to give up.
 pub fn finish(design: Design) -> Design? {
-  claim if result is some(finished) { is_reliable(finished) }
+  claim if result is some(finished) { completes(finished, design) }
+  claim if result is none {
+    every passing: Design { not completes(passing, design) }
+  }
+
+  claim terminates
+  claim never panics except ["deep recursion"]
+  decreases design.ties.count(tied => tied.is_empty())
 
   (bobbin, options) = tightest(design) else {
+    prove every passing: Design {
+      if completes(passing, design) { passing.ties == design.ties }
+    }
+
     return if inspect(design).is_empty() { design } else { none }
   }
 
-  for wanted in options {
+  prove every passing: Design {
+    if completes(passing, design) { options.has(passing.ties[bobbin]) }
+  } by {
+    passing_tie_is_choice(passing, design, bobbin)
+  }
+
+  for at, wanted in options {
+    invariant every passing: Design {
+      if completes(passing, design) {
+        every tried in 0..at { passing.ties[bobbin] != options[tried] }
+      }
+    }
+
     var next = design
     next.tie(bobbin, wanted) catch _ { panic("a choice is never refused") }
+    prove is_choice(design, bobbin, wanted)
+    prove ringing(wanted, :all_ring) != no_bells
+    prove not wanted.is_empty()
+    prove next.ties == design.ties.with_item_at(bobbin, wanted)
+    proof count_with(design.ties, bobbin, wanted, tied => tied.is_empty())
+    prove next.ties.count(tied => tied.is_empty()) < design.ties.count(tied => tied.is_empty())
     if finish(next) is some(finished) { return finished }
+    prove every passing: Design {
+      if completes(passing, design) and passing.ties[bobbin] == wanted { completes(passing, next) }
+    }
   }
 
   none
+}
+
+// Whatever a bobbin has in a passing design is among its choices on the way there.
+pub proof fn passing_tie_is_choice(passing: Design, design: Design, bobbin: Bobbin) {
+  require completes(passing, design), bobbin < design.ties.size
+
+  claim is_choice(design, bobbin, passing.ties[bobbin])
+
+  wanted = passing.ties[bobbin]
+  may_stick = design.floor.may_stick
+  prove every bell: Bell {
+    if wanted.has(bell) { design.has_room(bobbin, bell) }
+  } by {
+    fewer_cords(design.ties.with_item_at(bobbin, wanted), passing.ties, bell)
+  }
+
+  prove every other, tied in passing.ties {
+    every fault: Fault {
+      if fault.is_possible(may_stick) {
+        can_happen(passing, Break { bobbin: other, fault })
+          and sound_of(passing, Break { bobbin: other, fault }) == ringing(tied, fault)
+          and ringing(tied, fault) != no_bells
+      }
+    }
+  }
+
+  prove every fault: Fault { ringing(no_bells, fault) == no_bells }
+  prove every other, tied in passing.ties {
+    if other != bobbin { never_ring_alike(wanted, tied, may_stick) }
+  }
+}
+
+proof fn fewer_cords(some_ties: [Bells], all_ties: [Bells], bell: Bell) {
+  require some_ties.size == all_ties.size
+  require every bobbin, tied in some_ties {
+    if tied.has(bell) { all_ties[bobbin].has(bell) }
+  }
+
+  claim some_ties.count(tied => tied.has(bell)) <= all_ties.count(tied => tied.has(bell))
 }
