@@ -1,7 +1,7 @@
 // A plain model of what the game should print. It works on letters, and calls none of the game's
 // code. `ties` has each bobbin's bells in alphabetical order, and is "" for one that's untied.
 import ./floor { Floor }
-import ./helpers { model_sounds }
+import ./helpers { model_passes, model_sounds }
 
 const alphabet = "ABCDEFGH"
 
@@ -84,6 +84,32 @@ pub fn ModelFloor.choices(self, bobbin: Size) -> List<Text> {
     .filter(wanted => not model_sounds(wanted, @may_stick).any(sound => taken.has(sound)))
     .filter(wanted => @refusal(bobbin, wanted) is none)
     .sorted_by(wanted => (wanted.size, wanted[..]))
+}
+
+// Every passing design for a small floor, by trying each combination on each bobbin in turn.
+pub fn ModelFloor.solutions(self) -> List<List<Text>> {
+  var designs: List<List<Text>> = [[]]
+  for reach in @reaches {
+    var longer = List<List<Text>>()
+    for begun in designs {
+      for wanted in combinations_of(reach) {
+        ties = begun + [wanted]
+        if model_passes(ties, @may_stick) and @carries(ties) { longer.push(ties) }
+      }
+    }
+
+    designs = longer
+  }
+
+  designs
+}
+
+fn ModelFloor.carries(self, ties: [Text]) -> Bool {
+  for at, limit in @limits {
+    if ties.count(tied => tied.contains(alphabet[at..at + 1])) > limit { return false }
+  }
+
+  true
 }
 
 fn combinations_of(bells: Str) -> List<Text> {
