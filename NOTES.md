@@ -21,5 +21,5 @@
 - A wrong guess reveals the answer, and stages a break at a different bobbin. There's no penalty.
 - A right guess moves to the next floor that isn't cleared, going round to the first. The game ends when all are cleared, on `quit`, or when the input ends.
 - Each floor keeps its own cords and its own undo history for the whole visit. A cleared floor stays cleared.
-- A hint keeps the player's cords if any passing design does. Otherwise it names the first bobbin that can't stay along with those before it.
+- A hint keeps the player's ties if any passing design has exactly those bells on those bobbins. Otherwise it names the first bobbin that can't stay as it is along with those before it, even if that bobbin only lacks a cord.
 - Commands and bells may be in either case, and an empty line shows the floor again.

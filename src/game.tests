@@ -141,6 +141,12 @@ test "choices and hints are worded for the player" {
   expect reply_to("floor 2; hint") == "The overseer nods. Tie bobbin 2 to A."
 }
 
+test "a hint doesn't call a right cord wrong when its bobbin only lacks another" {
+  expect reply_to("floor 5; 1 A; hint")
+    == "The overseer frowns. These ties can't all stay as they are. Untie bobbin 1."
+  expect reply_to("floor 5; hint") == "The overseer nods. Tie bobbin 1 to AB."
+}
+
 test "the game ends when every floor is cleared, whichever the player starts on" {
   var game = Game(1)
   _ = game.play("floor {each(1, 6)}")

@@ -173,7 +173,7 @@ pub fn choices(bobbin: Bobbin, options: [Bells]) -> Text {
 pub fn hint(advice: Hint) -> Text {
   match advice {
     :untie(bobbin) =>
-      "The overseer frowns. No passing design keeps all these cords. Untie bobbin {bobbin + 1}."
+      "The overseer frowns. These ties can't all stay as they are. Untie bobbin {bobbin + 1}."
     :tie(bobbin, bells) => "The overseer nods. Tie bobbin {bobbin + 1} to {bells}."
     :ready => `The overseer has nothing to add. Type "check".`
   }
