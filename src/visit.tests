@@ -156,11 +156,36 @@ fn Referee.ask_choices(edit self, bobbin: Size) {
     }
 }
 
+// These floors are too large to list their solutions, so a hint is held against the known one.
+fn Referee.ask_hint(edit self) {
+  reply = @game.respond("hint")
+  ties = @floor().ties()
+  known = solutions[@level].words().list()
+  words = reply.trim_suffix(".").words().list()
+  match words {
+    [.., "Untie", "bobbin", number] => {
+      bobbin = (number.to_int() else panic("not a bobbin")) - 1
+      expect ties[bobbin] != ""
+      expect List
+        .filled_by(bobbin + 1, at => at)
+        .any(at => ties[at] != "" and ties[at] != known[at])
+    }
+    [.., "Tie", "bobbin", number, "to", bells] => {
+      bobbin = (number.to_int() else panic("not a bobbin")) - 1
+      expect ties[bobbin] == "" and @floor().choices(bobbin).has(bells)
+    }
+    else => {
+      expect reply == `The overseer has nothing to add. Type "check".`
+      expect model_passes(ties, @floor().may_stick)
+    }
+  }
+}
+
 fn Referee.play_one(edit self, edit rng: random.Rng) {
   bobbin = rng.below(@floor().reaches.size)
   near = letters_of(@floor().reaches[bobbin]).filter(_ => rng.below(3) > 0).join("")
   any_bells = letters_of("ABCDEFGH").filter(_ => rng.below(3) == 0).join("")
-  match rng.below(27) {
+  match rng.below(28) {
     0..=7 if not near.is_empty() => @tie("tie {bobbin + 1} {near}", bobbin, near)
     8 if not any_bells.is_empty() => @tie("tie {bobbin + 1} {any_bells}", bobbin, any_bells)
     9 if not any_bells.is_empty() => {
@@ -177,6 +202,7 @@ fn Referee.play_one(edit self, edit rng: random.Rng) {
     20 => @guess(@alarm?.culprit else bobbin)
     21 => @list_floors()
     22..=24 => @ask_choices(bobbin)
+    25 => @ask_hint()
     else => {
       // None of these changes anything, as the next `show` will tell.
       idle: List<Text> = ["choices 0", "help", "guess 0", "guess 21", "floor 9", "tie"]
