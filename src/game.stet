@@ -61,6 +61,14 @@ spec fn is_right_answer(game: Game, typed: Command) -> Bool {
   typed is :guess(number) and game.drill is some(staged) and number == staged.snap.bobbin + 1
 }
 
+// The command names one of the floor's other bobbins.
+spec fn is_wrong_answer(game: Game, typed: Command) -> Bool {
+  typed is :guess(number)
+    and game.drill is some(staged)
+    and 1 <= number <= staged.design.ties.size
+    and number != staged.snap.bobbin + 1
+}
+
 // The same floors are cleared as before, along with the player's if `is_won`.
 spec fn clears_only(before: Game, after: Game, is_won: Bool) -> Bool {
   after.floors.size == before.floors.size and every level, was in before.floors {
@@ -94,6 +102,7 @@ pub fn Game.respond(edit self, line: Str) -> Text {
 
   // The right answer clears the floor that the player is on, and nothing else clears any.
   claim clears_only(old self, self, said is some(it) and is_right_answer(old self, it))
+  claim if said is some(it) and is_wrong_answer(old self, it) { restages(old self, self) }
   claim if said == :check { answers_check(old self, self, result) }
 
   typed = command.parse(line) else return view.not_understood
@@ -102,6 +111,7 @@ pub fn Game.respond(edit self, line: Str) -> Text {
 
 fn Game.obey(edit self, typed: Command) -> Text {
   claim clears_only(old self, self, is_right_answer(old self, typed))
+  claim if is_wrong_answer(old self, typed) { restages(old self, self) }
   claim if typed is :check { succeeds and answers_check(old self, self, result) }
 
   match typed {
@@ -158,6 +168,14 @@ fn Game.go_to(edit self, level: Size) -> Text {
 }
 
 fn Game.tie(edit self, bobbin: Bobbin, wanted: Bells) -> Text {
+  require bobbin < @design().ties.size
+
+  claim if (old self).design().refusal(bobbin, wanted) is none {
+    @design().ties == (old self).design().ties.with_item_at(bobbin, wanted)
+  } else {
+    identical(self, old self)
+  }
+
   var changed = copy @design()
   changed.tie(bobbin, wanted) catch reason { return view.refusal(@design(), bobbin, reason) }
   @change(changed)

@@ -40,6 +40,7 @@ pub fn hint(design: Design) -> Hint {
   }
 
   claim (result is :ready) == is_reliable(design)
+  claim terminates
 
   if first_mistake(design) is some(bobbin) { return :untie(bobbin) }
 
@@ -59,6 +60,8 @@ fn first_mistake(design: Design) -> Bobbin? {
       and (can_keep_first(design, 0) or any tied in design.ties { not tied.is_empty() }) {
     can_keep_first(design, design.ties.size)
   }
+
+  claim never panics except ["deep recursion"]
 
   var kept = Design(design.floor)
   for bobbin, tied in design.ties {
