@@ -230,3 +230,25 @@ test "every reply in a whole visit is the model's" (seed: Int) {
     expect referee.game.is_over == referee.floors.all(floor => floor.is_cleared)
   }
 }
+
+test "three breaks in four have a stuck bell, whether a check or a wrong guess stages them" {
+  var referee = Referee { game: Game(1), floors: mill.floors.map(floor => ModelFloor(floor)) }
+  referee.go_to(4)
+  referee.solve()
+  is_by_guess = each(false, true)
+  var stuck = 0
+  for _ in 0..2_000 {
+    alarm = referee.alarm else panic("a break is always waiting")
+    if alarm.heard != referee.floor().ties()[alarm.culprit] { stuck += 1 }
+    if is_by_guess {
+      referee.guess((alarm.culprit + 1) % referee.floor().reaches.size)
+    } else {
+      referee.clear()
+      referee.undo()
+      referee.check()
+    }
+  }
+
+  // Chance moves the count by about 20.
+  expect 1_440 < stuck < 1_560
+}
