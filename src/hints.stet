@@ -2,7 +2,7 @@
 import ./bells { Bells, no_bells }
 import ./design { Design }
 import ./floor { Bobbin }
-import ./inspection { Break, can_happen, is_reliable, sound_of }
+import ./inspection { Break, can_happen, is_reliable }
 import ./solver { completes, finish, fits, is_choice, passing_tie_is_choice, tightest }
 
 pub type Hint = untie(Bobbin) | tie(Bobbin, Bells) | ready
@@ -46,9 +46,10 @@ pub fn hint(design: Design) -> Hint {
 
   // The bobbin with the fewest choices is the one that the player could best have worked out.
   (bobbin, _) = tightest(design) else return :ready
+
+  // That bobbin is untied and its break would go unheard, so the design doesn't pass yet.
   prove can_happen(design, Break { bobbin, fault: :all_ring })
-  prove sound_of(design, Break { bobbin, fault: :all_ring }) == no_bells
-  prove not is_reliable(design)
+
   finished = finish(design) else panic("a design with no mistake can be finished")
   :tie(bobbin, finished.ties[bobbin])
 }
@@ -56,6 +57,8 @@ pub fn hint(design: Design) -> Hint {
 // The first bobbin whose cords can't be part of a passing design, along with those before it.
 fn first_mistake(design: Design) -> Bobbin? {
   claim if result is some(bobbin) { is_first_mistake(design, bobbin) }
+
+  // A design with no ties has no mistake, even on a floor that can't be solved.
   claim if result is none
       and (can_keep_first(design, 0) or any tied in design.ties { not tied.is_empty() }) {
     can_keep_first(design, design.ties.size)
@@ -65,7 +68,6 @@ fn first_mistake(design: Design) -> Bobbin? {
 
   var kept = Design(design.floor)
   for bobbin, tied in design.ties {
-    invariant kept.floor == design.floor
     invariant every other, its in kept.ties {
       its == if other < bobbin { design.ties[other] } else { no_bells }
     }

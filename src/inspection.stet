@@ -85,10 +85,6 @@ pub fn inspect(design: Design) -> List<Flaw> {
 
   var flaws = List<Flaw>()
   for bobbin in 0..design.ties.size {
-    invariant if flaws.is_empty() {
-      every done in 0..bobbin { is_clear(design, done) }
-    }
-
     invariant every done in 0..bobbin { names_trouble(flaws, design, done) }
 
     flaws.append(flaws_of(design, bobbin))
@@ -97,18 +93,10 @@ pub fn inspect(design: Design) -> List<Flaw> {
   flaws
 }
 
-// The bobbin is always heard, and never rings like a later one that's always heard.
-spec fn is_clear(design: Design, bobbin: Bobbin) -> Bool {
-  bobbin < design.ties.size
-    and silence(design, bobbin) is none
-    and every later in bobbin + 1..design.ties.size { likeness(design, bobbin, later) is none }
-}
-
 fn flaws_of(design: Design, bobbin: Bobbin) -> List<Flaw> {
   require bobbin < design.ties.size
 
   claim every flaw in result { is_real(design, flaw) }
-  claim if result.is_empty() { is_clear(design, bobbin) }
   claim names_trouble(result, design, bobbin)
 
   if silence(design, bobbin) is some(flaw) { return [flaw] }

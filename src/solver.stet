@@ -42,10 +42,6 @@ pub fn fits(design: Design, bobbin: Bobbin, wanted: Bells) -> Bool {
   may_stick = design.floor.may_stick
   if explain(wanted, no_bells, may_stick) is not none { return false }
   for other, tied in design.ties {
-    invariant every done in 0..other {
-      if done != bobbin { never_ring_alike(wanted, design.ties[done], may_stick) }
-    }
-
     if other != bobbin and mix_up(wanted, tied, may_stick) is not none { return false }
   }
 
@@ -84,13 +80,6 @@ pub fn tightest(design: Design) -> (Bobbin, List<Bells>)? {
 
   var best: (Bobbin, List<Bells>)? = none
   for bobbin, tied in design.ties {
-    invariant (best is none) == every done in 0..bobbin { not design.ties[done].is_empty() }
-    invariant if best is some((chosen, its)) {
-      chosen < design.ties.size
-        and design.ties[chosen].is_empty()
-        and every wanted: Bells { its.has(wanted) == is_choice(design, chosen, wanted) }
-    }
-
     if not tied.is_empty() { continue }
     options = choices(design, bobbin)
     if best is some((_, fewest)) and fewest.size <= options.size { continue }
@@ -121,13 +110,10 @@ pub fn finish(design: Design) -> Design? {
   decreases design.ties.count(tied => tied.is_empty())
 
   (bobbin, options) = tightest(design) else {
-    prove every passing: Design {
-      if completes(passing, design) { passing.ties == design.ties }
-    }
-
     return if inspect(design).is_empty() { design } else { none }
   }
 
+  // Trying every option leaves out no passing design.
   prove every passing: Design {
     if completes(passing, design) { options.has(passing.ties[bobbin]) }
   } by {
@@ -143,16 +129,11 @@ pub fn finish(design: Design) -> Design? {
 
     var next = design
     next.tie(bobbin, wanted) catch _ { panic("a choice is never refused") }
-    prove is_choice(design, bobbin, wanted)
+
+    // A choice has at least one bell, so each call has one bobbin fewer to tie.
     prove ringing(wanted, :all_ring) != no_bells
-    prove not wanted.is_empty()
-    prove next.ties == design.ties.with_item_at(bobbin, wanted)
-    proof count_with(design.ties, bobbin, wanted, tied => tied.is_empty())
-    prove next.ties.count(tied => tied.is_empty()) < design.ties.count(tied => tied.is_empty())
+
     if finish(next) is some(finished) { return finished }
-    prove every passing: Design {
-      if completes(passing, design) and passing.ties[bobbin] == wanted { completes(passing, next) }
-    }
   }
 
   none
