@@ -42,16 +42,40 @@ Then `check` says:
 
 ## What's proved
 
+The proofs start from a command that has been read, and stop at the flaws, ringings, choices and hints that are handed over to be put into words. They speak of calls that return.
+
+**Passing and rejection**
 - The inspection finds no flaw exactly when every break rings something and no two bobbins' breaks can ring alike, whichever bell sticks in each.
 - Every flaw that it finds is real: those bobbins, with those bells stuck, do ring alike or ring nothing.
-- No bell ever carries more cords than its limit, and no cord goes to a bell that's out of reach. A refused tie changes nothing.
-- A break is staged only on a design that passes, and it's always about the current floor's cords. A guess is accepted exactly when that bobbin could have made the ringing, and only one bobbin can.
+- It leaves nothing out. It lists every bobbin that can go unheard, and every pair of the others that can ring alike.
+- `check` gives a passing design its break, and repeats one that's waiting. Any other design gets no break, and a rejection that's made from the whole list of flaws.
+
+**Cords**
+- No bell ever carries more cords than its limit, and no cord goes to a bell that's out of reach. No command changes a floor's limits, its reaches or whether its bells may stick.
+- A tie is refused exactly when a bell is out of reach or has no room. The refusal has exactly the bells that are out of reach, or if there are none, those that are full. A refused tie changes nothing, and any other changes just that bobbin's cords.
+
+**Breaks and guesses**
+- A break is staged only on a design that passes, and it's always about the current floor's cords. A bell that's staged as stuck is one of the bobbin's own.
+- A guess is accepted exactly when that bobbin could have made the ringing, and only one bobbin can.
+- The right answer to a staged break clears the player's floor. Nothing else clears a floor, and a cleared floor stays cleared.
+- A wrong guess stages another break on the same cords, at a different bobbin if the floor has more than one.
+
+**Help**
+- The choices for a bobbin are exactly the combinations that are in reach, have room, are always heard and can't ring like another bobbin.
+- The search for a solution always ends. It finds one exactly when some passing design for that floor has the player's ties, and what it finds is such a design. Keeping a tie means keeping exactly those bells on that bobbin.
+- A hint says to untie exactly when there's no such design. On a floor that can be solved, it then names the first bobbin that can't stay along with those before it. A tie that it suggests is part of such a design, and it has nothing to add exactly when the design passes.
+
+The claims share a few short definitions with the code: `Bells.has`, `Floor.limit`, `Design.load`, `Design.has_room`, `Fault.is_possible` and `sound_of`. A slip in one would change both, so the tests compare the game with a model that works on letters.
 
 ## What's only tested
 
-- That a rejection leaves out no troublesome bobbin, and that a refused tie names the right bobbins and bells.
-- Reading commands, and turning verdicts, flaws and ringings into words and charts.
-- That every floor can be solved, that `choices` is right, and that following the hints leads to a pass.
-- Undo, and clearing and moving between floors.
+- Reading commands, and putting everything into words and charts. The printed rejection is compared with the model's on every design of three bobbins and four bells, and on random ones of twenty bobbins.
+- That `tie`, `untie`, `choices` and `hint` act on the bobbin and the cords that the player means, and that a refusal names the right bobbins. Also `undo`, `clear`, moving between floors, when a break is called off and when the game ends. src/visit.tests plays random visits to their end, and checks the replies against the model.
+- That a rejection lists no flaw twice, and reports a bobbin that can go unheard for that alone.
+- The order of the choices, and which untied bobbin a hint picks.
+- That each of the eight floors can be solved, and that following the hints leads to a pass.
+- That three staged breaks in four have a stuck bell, and that no bobbin or bell is favored. These are counted over thousands of breaks.
 
-Indexes and arithmetic that the compiler can't show to be safe are checked at run time.
+## What's checked at run time
+
+Indexes and arithmetic that the compiler can't show to be safe are checked as the game runs. So is it that a floor has a solution when a hint is asked for, and that a staged bobbin has a bell to stick. If such a check failed, the game would stop.
