@@ -78,4 +78,4 @@ The claims share a few short definitions with the code: `Bells.has`, `Floor.limi
 
 ## What's checked at run time
 
-Indexes and arithmetic that the compiler can't show to be safe are checked as the game runs. So is it that a floor has a solution when a hint is asked for, and that a staged bobbin has a bell to stick. If such a check failed, the game would stop.
+Indexes and arithmetic that the compiler can't show to be safe are checked as the game runs. So are two assumptions: that a floor has a solution for a hint to suggest a tie from, and that a staged bobbin has a bell to stick. If such a check failed, the game would stop.
