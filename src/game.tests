@@ -75,6 +75,14 @@ test "a rejection names the bells that would have to stick" {
     """
 }
 
+test "a rejection names a pair that rings alike, even if one of them can also go unheard" {
+  expect reply_to("floor 5; 1 AB; 2 CD; 3 A; 4 ADF; 5 BCF; 6 BDE; 7 EF; check") == """
+    The design is rejected.
+      Bobbins 1 (AB with B stuck) and 3 both ring A.
+      Bobbin 3 (A with A stuck) rings nothing.
+    """
+}
+
 test "a design with no flaws passes" {
   expect reply_to("{first_floor_solved}; check").starts_with("The design passes")
 }
