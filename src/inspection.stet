@@ -48,29 +48,39 @@ pub spec fn can_go_unheard(design: Design, bobbin: Bobbin) -> Bool {
   any fault: Fault { is_real(design, :unheard(Break { bobbin, fault })) }
 }
 
+// The two bobbins can ring the same bells. If they only share silence, each can go unheard.
 pub spec fn can_ring_alike(design: Design, first: Bobbin, second: Bobbin) -> Bool {
   any a: Fault, b: Fault {
     is_real(design, :alike(Break { bobbin: first, fault: a }, Break { bobbin: second, fault: b }))
+      and sound_of(design, Break { bobbin: first, fault: a }) != no_bells
   }
 }
 
-// What a rejection has to say of a bobbin: that it can go unheard, or else each later bobbin that
-// it can ring like, apart from those that can go unheard themselves.
+// What a rejection has to say of a bobbin: whether it can go unheard, and each later bobbin that
+// it can ring like.
 pub spec fn names_trouble(flaws: [Flaw], design: Design, bobbin: Bobbin) -> Bool {
-  if can_go_unheard(design, bobbin) {
-    any flaw in flaws { flaw is :unheard(snap) and snap.bobbin == bobbin }
-  } else {
-    every later in bobbin + 1..design.ties.size {
-      if can_ring_alike(design, bobbin, later) and not can_go_unheard(design, later) {
-        names_pair(flaws, bobbin, later)
-      }
+  (if can_go_unheard(design, bobbin) { names_unheard(flaws, bobbin) })
+    and every later in bobbin + 1..design.ties.size {
+      if can_ring_alike(design, bobbin, later) { names_pair(flaws, bobbin, later) }
     }
-  }
+}
+
+pub spec fn names_unheard(flaws: [Flaw], bobbin: Bobbin) -> Bool {
+  any flaw in flaws { flaw is :unheard(snap) and snap.bobbin == bobbin }
 }
 
 pub spec fn names_pair(flaws: [Flaw], first: Bobbin, second: Bobbin) -> Bool {
   any flaw in flaws {
     flaw is :alike(a, b) and a.bobbin == first and b.bobbin == second
+  }
+}
+
+pub spec fn names_bobbin(flaws: [Flaw], bobbin: Bobbin) -> Bool {
+  any flaw in flaws {
+    match flaw {
+      :unheard(snap) => snap.bobbin == bobbin
+      :alike(first, second) => first.bobbin == bobbin or second.bobbin == bobbin
+    }
   }
 }
 
@@ -82,6 +92,11 @@ pub fn inspect(design: Design) -> List<Flaw> {
 
   // No troublesome bobbin or pair is left out.
   claim every bobbin in 0..design.ties.size { names_trouble(result, design, bobbin) }
+
+  // A player can rely on a bobbin that isn't named: its break can't be taken for any other.
+  claim every snap: Break, other: Break {
+    if is_real(design, :alike(snap, other)) { names_bobbin(result, snap.bobbin) }
+  }
 
   var flaws = List<Flaw>()
   for bobbin in 0..design.ties.size {

@@ -42,8 +42,7 @@ test "no troublesome bobbin is left out" (
   for a, mine in sounds {
     if mine.has("") { expected.push([a]) }
     for b, theirs in sounds {
-      are_heard = not mine.has("") and not theirs.has("")
-      if a < b and are_heard and mine.any(sound => theirs.has(sound)) { expected.push([a, b]) }
+      if a < b and mine.any(sound => sound != "" and theirs.has(sound)) { expected.push([a, b]) }
     }
   }
 

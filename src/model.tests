@@ -154,8 +154,8 @@ pub fn model_rejection(ties: [Text], may_stick: Bool) -> Text {
     }
 
     for b, theirs in sounds {
-      if b <= a or mine.has("") or theirs.has("") { continue }
-      sound = mine.first_where(it => theirs.has(it)) else continue
+      if b <= a { continue }
+      sound = mine.first_where(it => not it.is_empty() and theirs.has(it)) else continue
       text.add("\n  Bobbins {model_break(ties, a, sound)} and {model_break(ties, b, sound)} ")
       text.add("both ring {sound}.")
     }
