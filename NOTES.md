@@ -15,7 +15,7 @@
 
 ## Other rules that a player would notice
 - A tie that's out of reach or over a limit is refused whole, and at once. A tie that rings like another is allowed until `check`.
-- A bobbin that can go unheard is reported for that alone, and not also for ringing like others.
+- A rejection lists each bobbin that can go unheard, and each pair that can ring the same bells. Two bobbins that share only silence aren't listed as a pair.
 - Where bells may stick, three staged breaks in four have one of the bobbin's own bells stuck.
 - A staged break stays the same until it's answered. Changing the cords or the floor calls it off.
 - A wrong guess reveals the answer, and stages a break at a different bobbin. There's no penalty.

@@ -47,7 +47,7 @@ The proofs start from a command that has been read, and stop at the flaws, ringi
 **Passing and rejection**
 - The inspection finds no flaw exactly when every break rings something and no two bobbins' breaks can ring alike, whichever bell sticks in each.
 - Every flaw that it finds is real: those bobbins, with those bells stuck, do ring alike or ring nothing.
-- It leaves nothing out. It lists every bobbin that can go unheard, and every pair of the others that can ring alike.
+- It leaves nothing out. It lists every bobbin that can go unheard, and every pair that can ring the same bells. A bobbin that it doesn't name can't be taken for any other.
 - `check` gives a passing design its break, and repeats one that's waiting. Any other design gets no break, and a rejection that's made from the whole list of flaws.
 
 **Cords**
@@ -71,7 +71,7 @@ The claims share a few short definitions with the code: `Bells.has`, `Floor.limi
 
 - Reading commands, and putting everything into words and charts. The printed rejection is compared with the model's on every design of three bobbins and four bells, and on random ones of twenty bobbins.
 - That `tie`, `untie`, `choices` and `hint` act on the bobbin and the cords that the player means, and that a refusal names the right bobbins. Also `undo`, `clear`, moving between floors, when a break is called off and when the game ends. src/visit.tests plays random visits to their end, and checks the replies against the model.
-- That a rejection lists no flaw twice, and reports a bobbin that can go unheard for that alone.
+- That a rejection lists no flaw twice, and no pair that shares only silence.
 - The order of the choices, and which untied bobbin a hint picks.
 - That each of the eight floors can be solved, and that following the hints leads to a pass.
 - That three staged breaks in four have a stuck bell, and that no bobbin or bell is favored. These are counted over thousands of breaks.

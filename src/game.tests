@@ -70,6 +70,7 @@ test "a rejection names the bells that would have to stick" {
     The design is rejected.
       Bobbins 1 and 3 (ABE with E stuck) both ring AB.
       Bobbins 1 (AB with B stuck) and 4 (AF with F stuck) both ring A.
+      Bobbins 2 (CD with D stuck) and 5 both ring C.
       Bobbin 5 (C with C stuck) rings nothing.
       No bell is tied to bobbin 7.
     """

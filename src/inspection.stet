@@ -84,8 +84,8 @@ pub spec fn names_bobbin(flaws: [Flaw], bobbin: Bobbin) -> Bool {
   }
 }
 
-// Lists each bobbin that can go unheard, and each pair of the others that can ring alike. The
-// design passes if there are none.
+// Lists each bobbin that can go unheard, and each pair that can ring alike. The design passes if
+// there are none.
 pub fn inspect(design: Design) -> List<Flaw> {
   claim result.is_empty() == is_reliable(design)
   claim every flaw in result { is_real(design, flaw) }
@@ -114,9 +114,8 @@ fn flaws_of(design: Design, bobbin: Bobbin) -> List<Flaw> {
   claim every flaw in result { is_real(design, flaw) }
   claim names_trouble(result, design, bobbin)
 
-  if silence(design, bobbin) is some(flaw) { return [flaw] }
-
   var flaws = List<Flaw>()
+  if silence(design, bobbin) is some(flaw) { flaws.push(flaw) }
   for later in bobbin + 1..design.ties.size {
     invariant every done in bobbin + 1..later {
       if likeness(design, bobbin, done) is not none { names_pair(flaws, bobbin, done) }
@@ -140,11 +139,10 @@ fn silence(design: Design, bobbin: Bobbin) -> Flaw? {
 fn likeness(design: Design, first: Bobbin, second: Bobbin) -> Flaw? {
   require first < second < design.ties.size
 
-  claim (result is not none)
-    == (can_ring_alike(design, first, second) and not can_go_unheard(design, second))
+  claim (result is not none) == can_ring_alike(design, first, second)
 
-  // A bobbin that can go unheard has to be retied anyway, so that's all that is said about it.
-  if silence(design, second) is not none { return none }
+  // With no bell in common they can only share silence, which is reported for each of them.
+  if design.ties[first].shared_with(design.ties[second]).is_empty() { return none }
   (a, b) = try mix_up(design.ties[first], design.ties[second], design.floor.may_stick)
   :alike(Break { bobbin: first, fault: a }, Break { bobbin: second, fault: b })
 }

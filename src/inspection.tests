@@ -12,9 +12,18 @@ test "a break that rings nothing is a flaw, even if no other is like it" {
   expect inspect(free_design("BC A", true)) == [:unheard(snap(1, :stuck(0)))]
 }
 
-test "a bobbin that can go unheard is named only once" {
-  expect inspect(free_design("AB A AB", true))
-    == [:alike(snap(0), snap(2)), :unheard(snap(1, :stuck(0)))]
+test "a bobbin that can go unheard is also named with each one that it can ring like" {
+  expect inspect(free_design("AB A AB", true)) == [
+    :alike(snap(0, :stuck(1)), snap(1)),
+    :alike(snap(0), snap(2)),
+    :unheard(snap(1, :stuck(0))),
+    :alike(snap(1), snap(2, :stuck(1))),
+  ]
+}
+
+test "bobbins that share only silence aren't listed as a pair" {
+  expect inspect(free_design("A B -", true))
+    == [:unheard(snap(0, :stuck(0))), :unheard(snap(1, :stuck(1))), :unheard(snap(2))]
 }
 
 test "every pair that rings alike is listed" {
