@@ -65,7 +65,7 @@ The proofs start from a command that has been read, and stop at the flaws, ringi
 - The search for a solution always ends. It finds one exactly when some passing design for that floor has the player's ties, and what it finds is such a design. Keeping a tie means keeping exactly those bells on that bobbin.
 - A hint says to untie exactly when there's no such design. On a floor that can be solved, it then names the first bobbin that can't stay along with those before it. A tie that it suggests is part of such a design, and it has nothing to add exactly when the design passes.
 
-The claims share a few short definitions with the code: `Bells.has`, `Floor.limit`, `Design.load`, `Design.has_room`, `Fault.is_possible` and `sound_of`. A slip in one would change both, so the tests compare the game with a model that works on letters.
+The claims share a few short definitions with the code: `Bells.has`, `Design.load`, `Design.has_room`, `Fault.is_possible`, `sound_of` and `Game.design`. A slip in one would change both, so the tests compare the game with a model that works on letters.
 
 ## What's only tested
 

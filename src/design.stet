@@ -7,8 +7,12 @@ pub type Design { pub readonly floor: Floor, pub readonly ties: List<Bells> }
   claim @ties.size == @floor.reaches.size
   // No cord goes to a bell that's out of reach.
   claim every bobbin, tied in @ties { tied.is_within(@floor.reaches[bobbin]) }
-  // No bell carries more cords than its limit.
-  claim every bell: Bell { @ties.count(tied => tied.has(bell)) <= @floor.limit(bell) }
+  // No bell carries more cords than its limit. This reads the floor's own list, so that a slip in
+  // `Floor.limit` can't change the rule along with the code.
+  claim every bell: Bell {
+    @ties.count(tied => tied.has(bell))
+      <= if bell < @floor.limits.size { @floor.limits[bell] } else { 0 }
+  }
 
 // Why a bobbin can't be tied as the player asked, and the bells at fault.
 pub type Refusal = out_of_reach(Bells) | full(Bells)
