@@ -53,6 +53,8 @@ pub fn Design.refusal(self, bobbin: Bobbin, wanted: Bells) -> Refusal? {
     }
   }
 
+  // The player is never sent to make room for a tie that would still be out of reach.
+  claim if result is some(:full(_)) { wanted.is_within(reach) }
   claim if result is some(:full(named)) {
     not named.is_empty() and every bell: Bell {
       named.has(bell) == (wanted.has(bell) and not @has_room(bobbin, bell))
