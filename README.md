@@ -53,6 +53,7 @@ The proofs start from a command that has been read, and stop at the flaws, ringi
 **Cords**
 - No bell ever carries more cords than its limit, and no cord goes to a bell that's out of reach. No command changes a floor's limits, its reaches or whether its bells may stick.
 - A tie is refused exactly when a bell is out of reach or has no room. The refusal has exactly the bells that are out of reach, or if there are none, those that are full. A refused tie changes nothing, and any other changes just that bobbin's cords.
+- Only `tie`, `untie`, `undo` and `clear` change any cords, and only on the floor that the player is on.
 
 **Breaks and guesses**
 - A break is staged only on a design that passes, and it's always about the current floor's cords. A bell that's staged as stuck is one of the bobbin's own.

@@ -76,6 +76,17 @@ spec fn clears_only(before: Game, after: Game, is_won: Bool) -> Bool {
   }
 }
 
+// Every floor has the same cords as before, apart from the player's if `may_retie`.
+spec fn keeps_cords(before: Game, after: Game, may_retie: Bool) -> Bool {
+  after.floors.size == before.floors.size and every level, was in before.floors {
+    (may_retie and level == before.level) or after.floors[level].design == was.design
+  }
+}
+
+spec fn is_about_cords(typed: Command) -> Bool {
+  typed is :tie(_, _) | :untie(_, _) | :undo | :clear
+}
+
 // A design that passes gets its break, which is the one that was waiting if there was one. Any
 // other design gets a rejection with all of its flaws.
 spec fn answers_check(before: Game, after: Game, reply: Str) -> Bool {
@@ -105,6 +116,9 @@ pub fn Game.respond(edit self, line: Str) -> Text {
   claim if said is some(it) and is_wrong_answer(old self, it) { restages(old self, self) }
   claim if said == :check { answers_check(old self, self, result) }
 
+  // The player's work is never lost to a command that isn't about it, or on a floor they're not on.
+  claim keeps_cords(old self, self, said is some(it) and is_about_cords(it))
+
   typed = command.parse(line) else return view.not_understood
   @obey(typed) catch e { view.no_such(e.noun, e.number, e.count) }
 }
@@ -113,6 +127,7 @@ fn Game.obey(edit self, typed: Command) -> Text {
   claim clears_only(old self, self, is_right_answer(old self, typed))
   claim if is_wrong_answer(old self, typed) { restages(old self, self) }
   claim if typed is :check { succeeds and answers_check(old self, self, result) }
+  claim keeps_cords(old self, self, is_about_cords(typed))
 
   match typed {
     :tie(number, bells) => @tie(@bobbin(number), bells)
