@@ -52,7 +52,7 @@ The proofs start from a command that has been read, and stop at the flaws, ringi
 
 **Cords**
 - No bell ever carries more cords than its limit, and no cord goes to a bell that's out of reach. No command changes a floor's limits, its reaches or whether its bells may stick.
-- A tie is refused exactly when a bell is out of reach or has no room. The refusal has exactly the bells that are out of reach, or if there are none, those that are full. A refused tie changes nothing, and any other changes just that bobbin's cords.
+- A tie is refused exactly when a bell is out of reach or has no room. The refusal has exactly the bells that are out of reach, or if there are none, those that are full. A refused tie changes nothing, and any other gives the bobbin that the player named exactly those bells, and changes no other cords.
 - Only `tie`, `untie`, `undo` and `clear` change any cords, and only on the floor that the player is on.
 
 **Breaks and guesses**
@@ -71,7 +71,7 @@ The claims share a few short definitions with the code: `Bells.has`, `Design.loa
 ## What's only tested
 
 - Reading commands, and putting everything into words and charts. The printed rejection is compared with the model's on every design of three bobbins and four bells, and on random ones of twenty bobbins.
-- That `tie`, `untie`, `choices` and `hint` act on the bobbin and the cords that the player means, and that a refusal names the right bobbins. Also `undo`, `clear`, moving between floors, when a break is called off and when the game ends. src/visit.tests plays random visits to their end, and checks the replies against the model.
+- That `untie`, `choices` and `hint` act on the bobbin and the cords that the player means, and that a refusal names the right bobbins. Also `undo`, `clear`, moving between floors, when a break is called off and when the game ends. src/visit.tests plays random visits to their end, and checks the replies against the model.
 - That a rejection lists no flaw twice, and no pair that shares only silence.
 - The order of the choices, and which untied bobbin a hint picks.
 - That each of the eight floors can be solved, and that following the hints leads to a pass.

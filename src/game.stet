@@ -87,6 +87,16 @@ spec fn is_about_cords(typed: Command) -> Bool {
   typed is :tie(_, _) | :untie(_, _) | :undo | :clear
 }
 
+// The player stays on their floor, where the bobbin gets exactly these bells unless that's refused.
+spec fn ties_as_asked(before: Game, after: Game, bobbin: Int, wanted: Bells) -> Bool {
+  design = before.design()
+  if 0 <= bobbin < design.ties.size and design.refusal(bobbin, wanted) is none {
+    after.level == before.level and after.design().ties == design.ties.with_item_at(bobbin, wanted)
+  } else {
+    identical(after, before)
+  }
+}
+
 // A design that passes gets its break, which is the one that was waiting if there was one. Any
 // other design gets a rejection with all of its flaws.
 spec fn answers_check(before: Game, after: Game, reply: Str) -> Bool {
@@ -118,6 +128,7 @@ pub fn Game.respond(edit self, line: Str) -> Text {
 
   // The player's work is never lost to a command that isn't about it, or on a floor they're not on.
   claim keeps_cords(old self, self, said is some(it) and is_about_cords(it))
+  claim if said is some(:tie(number, bells)) { ties_as_asked(old self, self, number - 1, bells) }
 
   typed = command.parse(line) else return view.not_understood
   @obey(typed) catch e { view.no_such(e.noun, e.number, e.count) }
@@ -128,6 +139,7 @@ fn Game.obey(edit self, typed: Command) -> Text {
   claim if is_wrong_answer(old self, typed) { restages(old self, self) }
   claim if typed is :check { succeeds and answers_check(old self, self, result) }
   claim keeps_cords(old self, self, is_about_cords(typed))
+  claim if typed is :tie(number, bells) { ties_as_asked(old self, self, number - 1, bells) }
 
   match typed {
     :tie(number, bells) => @tie(@bobbin(number), bells)
@@ -185,11 +197,7 @@ fn Game.go_to(edit self, level: Size) -> Text {
 fn Game.tie(edit self, bobbin: Bobbin, wanted: Bells) -> Text {
   require bobbin < @design().ties.size
 
-  claim if (old self).design().refusal(bobbin, wanted) is none {
-    @design().ties == (old self).design().ties.with_item_at(bobbin, wanted)
-  } else {
-    identical(self, old self)
-  }
+  claim ties_as_asked(old self, self, bobbin, wanted)
 
   var changed = copy @design()
   changed.tie(bobbin, wanted) catch reason { return view.refusal(@design(), bobbin, reason) }
