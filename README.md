@@ -56,7 +56,7 @@ The proofs start from a command that has been read, and stop at the flaws, ringi
 - Only `tie`, `untie`, `undo` and `clear` change any cords, and only on the floor that the player is on.
 
 **Breaks and guesses**
-- A break is staged only on a design that passes, and it's always about the current floor's cords. A bell that's staged as stuck is one of the bobbin's own.
+- A break is staged only on a design that passes, and it's always about the current floor's cords. A bell that's staged as stuck is one of the bobbin's own, and stays silent.
 - A guess is accepted exactly when that bobbin could have made the ringing, and only one bobbin can.
 - The right answer to a staged break clears the player's floor. Nothing else clears a floor, and a cleared floor stays cleared.
 - A wrong guess stages another break on the same cords, at a different bobbin if the floor has more than one.

@@ -39,6 +39,9 @@ pub fn stage(design: Design, edit rng: random.Rng, revealed: Bobbin? = none) -> 
 pub fn Drill.heard(self) -> Bells {
   claim result != no_bells
 
+  // The player is never told afterward that a bell they heard was stuck.
+  claim if @snap.fault is :stuck(bell) { not result.has(bell) }
+
   sound_of(@design, @snap)
 }
 
