@@ -4,6 +4,9 @@
 - **May a break ring nothing at all?** The spec only forbids two breaks that sound alike, which would let one bobbin go untied. Silence sounds like a mill that's running well, so such a design is rejected. Where a bell may stick, every bobbin therefore needs at least two bells.
 - **Does the listener know which bell is stuck?** Taken as no. Two breaks sound alike even if it takes a different stuck bell for each, as with AB (B stuck) and AC (C stuck).
 - **Can two threads snap at once?** Taken as no. A break is one thread.
+- **How many is "far more bobbins than bells"?** Every floor has more, but floor 5 has only 7 bobbins to 6 bells, and floor 1 has 5 to 3. They're kept small because each brings in a rule. The alternative is larger floors there.
+- **Should a hint add a missing cord?** It keeps a bobbin's bells exactly or not at all, so on floor 5 after `1 A` it says to untie bobbin 1, whose answer is AB. The alternative is to suggest AB at once.
+- **Should a wrong guess cost anything?** Taken as no. Once a design passes, a player can clear the floor by repeating one number, or get another break by leaving the floor and coming back. The alternative is to ask for several right answers in a row.
 
 ## Rules that must always hold
 1. My design passes only if no two different breaks can ring alike, whichever bell sticks, and no break can go unheard.

@@ -233,7 +233,7 @@ fn Game.check(edit self) -> Text {
   flaws = inspect(@design())
   if not flaws.is_empty() { return view.rejection(@design(), flaws) }
 
-  // Checking again repeats the break, so the player can't fish for an easier one.
+  // Checking again repeats the break that's waiting.
   alarm = if @drill is some(staged) { view.alarm(staged) } else { @stage_break(none) }
   "{view.passed}\n\n{alarm}"
 }
