@@ -42,6 +42,28 @@ test "each floor's opening fits 80 columns" {
   expect reply_to("floor {each(1..=mill.floors.size)}").lines().all(line => line.size <= 80)
 }
 
+test "floor 3 says how scarce its cords are" {
+  expect reply_to("floor 3") == """
+    Floor 3, The Roving Gallery: 10 bobbins, 4 sound bells.
+    Cords are scarce here.
+    Ten bobbins need at least sixteen, and the bells can carry only seventeen.
+
+        bell   A  B  C  D
+           1   .
+           2   .  .
+           3   .  .  .
+           4   .  .     .
+           5   .        .
+           6      .  .
+           7      .     .
+           8      .  .  .
+           9         .  .
+          10            .
+       cords   0  0  0  0
+       limit   4  4  5  4
+    """
+}
+
 test "numbers are checked" {
   expect reply_to("tie 6 A") == "There's no bobbin 6. They run from 1 to 5."
   expect reply_to("untie 0") == "There's no bobbin 0. They run from 1 to 5."
