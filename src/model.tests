@@ -86,22 +86,30 @@ pub fn ModelFloor.choices(self, bobbin: Size) -> List<Text> {
     .sorted_by(wanted => (wanted.size, wanted[..]))
 }
 
-// Every passing design for a small floor, by trying each combination on each bobbin in turn.
+// Every passing design for the floor.
 pub fn ModelFloor.solutions(self) -> List<List<Text>> {
-  var designs: List<List<Text>> = [[]]
-  for reach in @reaches {
-    var longer = List<List<Text>>()
-    for begun in designs {
-      for wanted in combinations_of(reach) {
-        ties = begun + [wanted]
-        if model_passes(ties, @may_stick) and @carries(ties) { longer.push(ties) }
-      }
-    }
+  @solutions_among(@reaches.map(reach => combinations_of(reach)), [])
+}
 
-    designs = longer
+// `options` has the combinations that each bobbin may still have, and those that are `settled` have
+// one. Settling the bobbin with the fewest next makes this quick enough for the mill's own floors.
+fn ModelFloor.solutions_among(self, options: [List<Text>], settled: [Int]) -> List<List<Text>> {
+  bobbins = List.filled_by(options.size, bobbin => bobbin)
+  next = bobbins.filter(it => not settled.has(it)).min_by(it => options[it].size) else {
+    return [options.map(its => its[0])]
   }
 
-  designs
+  var found = List<List<Text>>()
+  for wanted in options[next] {
+    ties = settled.map(bobbin => options[bobbin][0]) + [wanted]
+    if not model_passes(ties, @may_stick) or not @carries(ties) { continue }
+
+    var left = options.map(its => its.filter(other => model_passes([wanted, other], @may_stick)))
+    left[next] = [wanted]
+    found.append(@solutions_among(left, settled + [next]))
+  }
+
+  found
 }
 
 fn ModelFloor.carries(self, ties: [Text]) -> Bool {
