@@ -120,7 +120,7 @@ fn ModelFloor.carries(self, ties: [Text]) -> Bool {
   true
 }
 
-fn combinations_of(bells: Str) -> List<Text> {
+pub fn combinations_of(bells: Str) -> List<Text> {
   var found: List<Text> = [""]
   for bell in letters_of(bells) { found.append(found.map(rest => rest + bell)) }
   found
