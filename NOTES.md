@@ -13,6 +13,7 @@ None.
 7. I'm told to untie exactly when no passing design keeps all my cords. A design *keeps* a bobbin's cords if it gives that bobbin those bells, with or without more.
 8. A tie that a hint suggests is never refused, takes off none of my cords, and leaves a design that I can finish by only adding cords.
 9. Following the hints, from any cords, ends in a design that passes.
+10. A floor's advice is true of that floor.
 
 ## Other rules that a player would notice
 - A break that can ring nothing is rejected. Where a bell may stick, every bobbin therefore needs at least two bells.

@@ -18,7 +18,8 @@ pub const floors: List<Floor> = [
   ),
   Floor(
     "The Roving Gallery",
-    "Cords are scarce here.\nWork out which bell has to fill up, and keep the others off it.",
+    "Cords are scarce here.\n"
+      + "Ten bobbins need at least sixteen, and the bells can carry only seventeen.",
     may_stick: false,
     limits: [4, 4, 5, 4],
     reaches: "A AB ABC ABD AD BC BD BCD CD D",

@@ -34,12 +34,8 @@ fn is_true(sentence: Str, floor: ModelFloor) -> Bool {
       solutions.all(ties => ties[least] == solutions[0][least])
     }
     "Cords are scarce here" => room - needed <= 1
-    "Work out which bell has to fill up, and keep the others off it" => List
-        .filled_by(bells, bell => bell)
-        .count(bell => solutions.all(ties => {
-          ties.count(tied => tied.contains("ABCDEFGH"[bell..bell + 1])) == floor.limits[bell]
-        }))
-      == 1
+    "Ten bobbins need at least sixteen, and the bells can carry only seventeen" =>
+      bobbins == 10 and needed == 16 and room == 17
     "Eighteen bobbins share five bells" => bobbins == 18 and bells == 5
     "Every cord that you waste will be missed at the far end" => needed == room
     "Rust has set in" => floor.may_stick

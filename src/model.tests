@@ -95,9 +95,8 @@ pub fn ModelFloor.solutions(self) -> List<List<Text>> {
 // one. Settling the bobbin with the fewest next makes this quick enough for the mill's own floors.
 fn ModelFloor.solutions_among(self, options: [List<Text>], settled: [Int]) -> List<List<Text>> {
   bobbins = List.filled_by(options.size, bobbin => bobbin)
-  next = bobbins.filter(it => not settled.has(it)).min_by(it => options[it].size) else {
-    return [options.map(its => its[0])]
-  }
+  next = bobbins.filter(it => not settled.has(it)).min_by(it => options[it].size)
+    else return [options.map(its => its[0])]
 
   var found = List<List<Text>>()
   for wanted in options[next] {
