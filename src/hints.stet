@@ -50,7 +50,7 @@ pub fn hint(design: Design) -> Hint {
   // That bobbin is untied and its break would go unheard, so the design doesn't pass yet.
   prove can_happen(design, Break { bobbin, fault: :all_ring })
 
-  finished = finish(design) else panic("a design with no mistake can be finished")
+  finished = finish(design, []) else panic("a design with no mistake can be finished")
   :tie(bobbin, finished.ties[bobbin])
 }
 
@@ -92,7 +92,7 @@ fn first_mistake(design: Design) -> Bobbin? {
       completes(passing, kept) == keeps_first(passing, design, bobbin + 1)
     }
 
-    if finish(kept) is none { return bobbin }
+    if finish(kept, []) is none { return bobbin }
   }
 
   none

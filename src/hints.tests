@@ -65,7 +65,7 @@ test "hints and finishing agree with a list of all a small floor's solutions" (
   floor = small_floor(edit rng, may_stick)
   solutions = ModelFloor(floor).solutions()
   var design = Design(floor)
-  expect (finish(design) is none) == solutions.is_empty()
+  expect (finish(design, []) is none) == solutions.is_empty()
   if solutions.is_empty() { return }
 
   for _ in 0..12 {
@@ -80,7 +80,7 @@ test "hints and finishing agree with a list of all a small floor's solutions" (
     if design.refusal(bobbin, wanted) is none { design.tie(bobbin, wanted) }
     ties = design.ties.map(tied => "{tied}")
     left = solutions.filter(solution => agrees(solution, ties, 4))
-    match finish(design) {
+    match finish(design, []) {
       some(finished) =>
         expect finished.floor == floor and left.has(finished.ties.map(tied => "{tied}"))
       none => expect left.is_empty()

@@ -97,17 +97,32 @@ pub spec fn completes(passing: Design, design: Design) -> Bool {
     and every bobbin, tied in design.ties { tied.is_empty() or passing.ties[bobbin] == tied }
 }
 
-// Ties the untied bobbins so that the design passes, or returns none if that can't be done. The
-// bobbins that are tied already have to fit each other, or the search is slow to give up.
-pub fn finish(design: Design) -> Design? {
-  claim if result is some(finished) { completes(finished, design) }
+// The design gives each bobbin the bells that `cords` has for it, with or without more. `cords` may
+// stop short of the last bobbin.
+pub spec fn keeps(design: Design, cords: [Bells]) -> Bool {
+  cords.size <= design.ties.size
+    and every bobbin, tied in cords { tied.is_within(design.ties[bobbin]) }
+}
+
+// Ties the untied bobbins so that the design passes and keeps `cords`, or returns none if that
+// can't be done. The bobbins that are tied already have to fit each other, or the search is slow to
+// give up.
+pub fn finish(design: Design, cords: [Bells]) -> Design? {
+  require cords.size <= design.ties.size
+
+  claim if result is some(finished) { completes(finished, design) and keeps(finished, cords) }
   claim if result is none {
-    every passing: Design { not completes(passing, design) }
+    every passing: Design { not (completes(passing, design) and keeps(passing, cords)) }
   }
 
   claim terminates
   claim never panics except ["deep recursion"]
   decreases design.ties.count(tied => tied.is_empty())
+
+  for bobbin, needed in cords {
+    tied = design.ties[bobbin]
+    if not tied.is_empty() and not needed.is_within(tied) { return none }
+  }
 
   (bobbin, options) = tightest(design) else {
     return if inspect(design).is_empty() { design } else { none }
@@ -122,7 +137,7 @@ pub fn finish(design: Design) -> Design? {
 
   for at, wanted in options {
     invariant every passing: Design {
-      if completes(passing, design) {
+      if completes(passing, design) and keeps(passing, cords) {
         every tried in 0..at { passing.ties[bobbin] != options[tried] }
       }
     }
@@ -133,7 +148,7 @@ pub fn finish(design: Design) -> Design? {
     // A choice has at least one bell, so each call has one bobbin fewer to tie.
     prove ringing(wanted, :all_ring) != no_bells
 
-    if finish(next) is some(finished) { return finished }
+    if finish(next, cords) is some(finished) { return finished }
   }
 
   none

@@ -1,5 +1,5 @@
 import ./floor { Floor }
-import ./helpers { model_passes, tied_as }
+import ./helpers { bells_of, model_passes, tied_as }
 import ./mill
 
 test "choices leave out what's too far, too heavy, too quiet or too like another bobbin" {
@@ -13,13 +13,22 @@ test "choices leave out what's too far, too heavy, too quiet or too like another
 
 test "finishing keeps the player's cords, or else gives up" {
   floor = Floor("Test", "", false, [2, 2], "AB AB A")
-  expect "{finish(tied_as(floor, "AB - -"))?.ties else []}" == "[AB, B, A]"
-  expect finish(tied_as(floor, "A - -")) is none
+  expect "{finish(tied_as(floor, "AB - -"), [])?.ties else []}" == "[AB, B, A]"
+  expect finish(tied_as(floor, "A - -"), []) is none
+}
+
+test "finishing adds to the cords that it's told to keep, but not to a bobbin that's tied" {
+  floor = Floor("Test", "", false, [2, 2], "AB AB A")
+  a = bells_of("A")
+  expect "{finish(Design(floor), [a])?.ties else []}" == "[AB, B, A]"
+  expect "{finish(Design(floor), [no_bells, a])?.ties else []}" == "[B, AB, A]"
+  expect finish(Design(floor), [a, a]) is none
+  expect finish(tied_as(floor, "B - -"), [a]) is none
 }
 
 test "every floor can be solved" {
   floor = mill.floors[each(0..mill.floors.size)]
-  solved = finish(Design(floor)) else panic("{floor.name} has no solution")
+  solved = finish(Design(floor), []) else panic("{floor.name} has no solution")
   expect model_passes(solved.ties.map(tied => "{tied}"), floor.may_stick)
 }
 
