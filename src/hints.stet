@@ -3,14 +3,16 @@ import ./bells { Bells, no_bells }
 import ./design { Design }
 import ./floor { Bobbin }
 import ./inspection { Break, can_happen, is_reliable }
-import ./solver { completes, finish, fits, is_choice, passing_tie_is_choice, tightest }
+import ./solver { completes, finish, fits, is_choice, keeps, passing_tie_is_choice, tightest }
 
-pub type Hint = untie(Bobbin) | tie(Bobbin, Bells) | ready
+// `tie` is for an untied bobbin. `extend` has the whole combination for one that lacks a cord.
+pub type Hint = untie(Bobbin) | extend(Bobbin, Bells) | tie(Bobbin, Bells) | ready
 
-// `passing` passes on the same floor, with the ties that `design` has on its first `count` bobbins.
+// `passing` passes on the same floor, with the cords that `design` has on its first `count`
+// bobbins, and perhaps more.
 pub spec fn keeps_first(passing: Design, design: Design, count: Int) -> Bool {
   is_reliable(passing) and passing.floor == design.floor and every bobbin, tied in design.ties {
-    bobbin >= count or tied.is_empty() or passing.ties[bobbin] == tied
+    bobbin >= count or tied.is_within(passing.ties[bobbin])
   }
 }
 
@@ -18,8 +20,11 @@ pub spec fn can_keep_first(design: Design, count: Int) -> Bool {
   any passing: Design { keeps_first(passing, design, count) }
 }
 
-// The bobbin is tied, and can't stay as it is along with those before it. Those can stay, unless
-// the floor has no solution at all.
+// The design can be made to pass by only adding cords.
+pub spec fn can_keep_all(design: Design) -> Bool { can_keep_first(design, design.ties.size) }
+
+// The bobbin is tied, and its cords can't be kept along with those before it. Those can be kept,
+// unless the floor has no solution at all.
 pub spec fn is_first_mistake(design: Design, bobbin: Bobbin) -> Bool {
   bobbin < design.ties.size
     and not design.ties[bobbin].is_empty()
@@ -27,12 +32,35 @@ pub spec fn is_first_mistake(design: Design, bobbin: Bobbin) -> Bool {
     and if can_keep_first(design, 0) { can_keep_first(design, bobbin) }
 }
 
+// `passing` keeps all the cords, and leaves the tied bobbins among the first `count` as they are.
+pub spec fn leaves_first(passing: Design, design: Design, count: Int) -> Bool {
+  keeps_first(passing, design, design.ties.size) and every bobbin, tied in design.ties {
+    bobbin >= count or tied.is_empty() or passing.ties[bobbin] == tied
+  }
+}
+
+// The bobbin is tied, and can't stay as it is along with those before it. They can stay as they are
+// if it has `bells`.
+pub spec fn is_first_lack(design: Design, bobbin: Bobbin, bells: Bells) -> Bool {
+  bobbin < design.ties.size
+    and not design.ties[bobbin].is_empty()
+    and (every passing: Design { not leaves_first(passing, design, bobbin + 1) })
+    and any passing: Design {
+      leaves_first(passing, design, bobbin) and passing.ties[bobbin] == bells
+    }
+}
+
 pub fn hint(design: Design) -> Hint {
-  // The player is told to untie exactly when no passing design leaves their ties as they are.
-  claim (result is :untie(_)) == every passing: Design { not completes(passing, design) }
+  // The player is told to untie exactly when no passing design keeps all their cords.
+  claim (result is :untie(_)) == not can_keep_all(design)
   claim if result is :untie(bobbin) { is_first_mistake(design, bobbin) }
 
-  // A suggested tie is for an untied bobbin, and is part of a passing design with the player's.
+  // A tied bobbin gets more cords exactly when the ties can be kept, but not all just as they are.
+  claim (result is :extend(_, _))
+    == (can_keep_all(design) and every passing: Design { not completes(passing, design) })
+  claim if result is :extend(bobbin, bells) { is_first_lack(design, bobbin, bells) }
+
+  // Any other tie is for an untied bobbin, and is part of a passing design with the player's.
   claim if result is :tie(bobbin, bells) {
     bobbin < design.ties.size
       and design.ties[bobbin].is_empty()
@@ -43,6 +71,7 @@ pub fn hint(design: Design) -> Hint {
   claim terminates
 
   if first_mistake(design) is some(bobbin) { return :untie(bobbin) }
+  if first_lack(design) is some((bobbin, bells)) { return :extend(bobbin, bells) }
 
   // The bobbin with the fewest choices is the one that the player could best have worked out.
   (bobbin, _) = tightest(design) else return :ready
@@ -50,7 +79,7 @@ pub fn hint(design: Design) -> Hint {
   // That bobbin is untied and its break would go unheard, so the design doesn't pass yet.
   prove can_happen(design, Break { bobbin, fault: :all_ring })
 
-  finished = finish(design, []) else panic("a design with no mistake can be finished")
+  finished = finish(design, []) else panic("a design that lacks no cord can be finished")
   :tie(bobbin, finished.ties[bobbin])
 }
 
@@ -66,33 +95,54 @@ fn first_mistake(design: Design) -> Bobbin? {
 
   claim never panics except ["deep recursion"]
 
-  var kept = Design(design.floor)
+  bare = Design(design.floor)
   for bobbin, tied in design.ties {
-    invariant every other, its in kept.ties {
-      its == if other < bobbin { design.ties[other] } else { no_bells }
-    }
-
     invariant if can_keep_first(design, 0)
         or any done in 0..bobbin { not design.ties[done].is_empty() } {
       can_keep_first(design, bobbin)
     }
 
+    if tied.is_empty() { continue }
+    if finish(bare, design.ties[..bobbin + 1]) is none { return bobbin }
+  }
+
+  none
+}
+
+// In a design with no mistake, the first tied bobbin that needs more cords, and all of its bells.
+fn first_lack(design: Design) -> (Bobbin, Bells)? {
+  claim if result is some((bobbin, bells)) { is_first_lack(design, bobbin, bells) }
+  claim if result is none {
+    any passing: Design { completes(passing, design) }
+  }
+
+  // `settled` has the ties that can stay as they are so far, as `example` shows.
+  var settled = Design(design.floor)
+  var example = finish(settled, design.ties) else panic("a design with no mistake can be finished")
+  for bobbin, tied in design.ties {
+    invariant every other, its in settled.ties {
+      its == if other < bobbin { design.ties[other] } else { no_bells }
+    }
+
+    invariant leaves_first(example, design, bobbin)
+
     prove every passing: Design {
-      if keeps_first(passing, design, bobbin + 1) and not tied.is_empty() {
-        is_choice(kept, bobbin, tied)
+      if leaves_first(passing, design, bobbin + 1) and not tied.is_empty() {
+        is_choice(settled, bobbin, tied)
       }
     } by {
-      passing_tie_is_choice(passing, kept, bobbin)
+      passing_tie_is_choice(passing, settled, bobbin)
     }
 
     if tied.is_empty() { continue }
-    if not fits(kept, bobbin, tied) { return bobbin }
-    kept.tie(bobbin, tied) catch _ { panic("cords that fit are never refused") }
+    if not fits(settled, bobbin, tied) { return (bobbin, example.ties[bobbin]) }
+    settled.tie(bobbin, tied) catch _ { panic("cords that fit are never refused") }
     prove every passing: Design {
-      completes(passing, kept) == keeps_first(passing, design, bobbin + 1)
+      (completes(passing, settled) and keeps(passing, design.ties))
+        == leaves_first(passing, design, bobbin + 1)
     }
 
-    if finish(kept, []) is none { return bobbin }
+    example = finish(settled, design.ties) else return (bobbin, example.ties[bobbin])
   }
 
   none

@@ -3,14 +3,16 @@ import ./floor { Floor }
 import ./helpers { bells_of, model_passes, tied_as }
 import ./mill
 import ./model { ModelFloor }
+import ./view
 
 test "a hint builds on the player's cords, and undoes them only at a dead end" {
   floor = Floor("Test", "", false, [2, 2], "AB AB A")
   expect hint(tied_as(floor, "AB - -")) == :tie(2, bells_of("A"))
   expect hint(tied_as(floor, "AB - A")) == :tie(1, bells_of("B"))
   expect hint(tied_as(floor, "AB B A")) == :ready
-  expect hint(tied_as(floor, "A - -")) == :untie(0)
-  expect hint(tied_as(floor, "B B -")) == :untie(1)
+  expect hint(tied_as(floor, "A - -")) == :extend(0, bells_of("AB"))
+  expect hint(tied_as(floor, "B B -")) == :extend(1, bells_of("AB"))
+  expect hint(tied_as(floor, "A A -")) == :untie(1)
 }
 
 test "following the hints leads from any tangle to a pass" (level: u8, tangle: List<(u8, Bells)>) {
@@ -27,7 +29,7 @@ test "following the hints leads from any tangle to a pass" (level: u8, tangle: L
   for _ in 0..2 * floor.bobbin_count() {
     match hint(design) {
       :untie(bobbin) => design.tie(bobbin, no_bells)
-      :tie(bobbin, bells) => design.tie(bobbin, bells)
+      :extend(bobbin, bells) | :tie(bobbin, bells) => design.tie(bobbin, bells)
       :ready => break
     }
   }
@@ -48,13 +50,55 @@ fn small_floor(edit rng: random.Rng, may_stick: Bool) -> Floor {
   Floor { name: "Test", advice: "", may_stick, limits, reaches }
 }
 
-// Whether the solution has the same ties on the first `count` bobbins, apart from untied ones.
-fn agrees(solution: [Text], ties: [Text], count: Size) -> Bool {
-  for bobbin, tied in ties[..count] {
+// Whether the solution has the same ties, apart from untied bobbins.
+fn agrees(solution: [Text], ties: [Text]) -> Bool {
+  for bobbin, tied in ties {
     if not tied.is_empty() and tied != solution[bobbin] { return false }
   }
 
   true
+}
+
+// Gets a hint, and expects it to be one that the model allows.
+fn checked_hint(design: Design, solutions: [List<Text>]) -> Hint {
+  modeled = ModelFloor { ..ModelFloor(design.floor), history: [design.ties.map(tied => "{tied}")] }
+  given = hint(design)
+  expect modeled.hints(solutions).has(view.hint(given))
+  given
+}
+
+test "on the mill's floors, each hint on the way from a rough start to a pass is the model's" {
+  set_time_limit(120s)
+  floor = mill.floors[each(0..mill.floors.size)]
+  solutions = ModelFloor(floor).solutions()
+  var rng = random.new(1)
+  for strays in 0..3 {
+    // The start has about half of a solution's cords, and then up to two ties from nowhere.
+    var design = Design(floor)
+    for bobbin, tied in solutions[rng.below(solutions.size)] {
+      design.tie(bobbin, some_of(edit rng, bells_of(tied)))
+    }
+
+    for _ in 0..strays {
+      bobbin = rng.below(floor.bobbin_count())
+      wanted = some_of(edit rng, floor.reaches[bobbin])
+      if design.refusal(bobbin, wanted) is none { design.tie(bobbin, wanted) }
+    }
+
+    for _ in 0..=2 * floor.bobbin_count() {
+      match checked_hint(design, solutions) {
+        :untie(bobbin) => design.tie(bobbin, no_bells)
+        :extend(bobbin, bells) | :tie(bobbin, bells) => design.tie(bobbin, bells)
+        :ready => break
+      }
+    }
+
+    expect solutions.has(design.ties.map(tied => "{tied}"))
+  }
+}
+
+fn some_of(edit rng: random.Rng, bells: Bells) -> Bells {
+  bells.shared_with(Bells { bits: u8(rng.below(256)) })
 }
 
 test "hints and finishing agree with a list of all a small floor's solutions" (
@@ -79,22 +123,14 @@ test "hints and finishing agree with a list of all a small floor's solutions" (
 
     if design.refusal(bobbin, wanted) is none { design.tie(bobbin, wanted) }
     ties = design.ties.map(tied => "{tied}")
-    left = solutions.filter(solution => agrees(solution, ties, 4))
+    left = solutions.filter(solution => agrees(solution, ties))
     match finish(design, []) {
       some(finished) =>
         expect finished.floor == floor and left.has(finished.ties.map(tied => "{tied}"))
       none => expect left.is_empty()
     }
 
-    match hint(design) {
-      :untie(mistake) => {
-        expect solutions.any(solution => agrees(solution, ties, mistake))
-        expect not solutions.any(solution => agrees(solution, ties, mistake + 1))
-      }
-      :tie(next, bells) =>
-        expect ties[next] == "" and left.any(solution => solution[next] == "{bells}")
-      :ready => expect solutions.has(ties)
-    }
+    _ = checked_hint(design, solutions)
   }
 }
 

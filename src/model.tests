@@ -111,6 +111,38 @@ fn ModelFloor.solutions_among(self, options: [List<Text>], settled: [Int]) -> Li
   found
 }
 
+// Every hint that would be right for the current ties, given all of the floor's solutions.
+pub fn ModelFloor.hints(self, solutions: [List<Text>]) -> List<Text> {
+  ties = @ties()
+  var left = copy solutions
+  for bobbin, tied in ties {
+    left.retain(solution => letters_of(tied).all(bell => solution[bobbin].contains(bell)))
+    if left.is_empty() {
+      return [
+        "The overseer frowns. These ties can't all stay as they are. Untie bobbin {bobbin + 1}.",
+      ]
+    }
+  }
+
+  for bobbin, tied in ties {
+    if tied.is_empty() { continue }
+    if not left.any(solution => solution[bobbin] == tied) {
+      return left.map(
+        solution => "The overseer nods. That's a start. Tie bobbin {bobbin + 1} to {solution[bobbin]}."
+      )
+    }
+
+    left.retain(solution => solution[bobbin] == tied)
+  }
+
+  untied = List.filled_by(ties.size, bobbin => bobbin).filter(bobbin => ties[bobbin].is_empty())
+  next = untied.min_by(bobbin => @choices(bobbin).size)
+    else return [`The overseer has nothing to add. Type "check".`]
+
+  good = @choices(next).filter(wanted => left.any(solution => solution[next] == wanted))
+  ["The overseer nods. Tie bobbin {next + 1} to {good[0]}."]
+}
+
 fn ModelFloor.carries(self, ties: [Text]) -> Bool {
   for at, limit in @limits {
     if ties.count(tied => tied.contains(alphabet[at..at + 1])) > limit { return false }

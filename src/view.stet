@@ -174,6 +174,8 @@ pub fn hint(advice: Hint) -> Text {
   match advice {
     :untie(bobbin) =>
       "The overseer frowns. These ties can't all stay as they are. Untie bobbin {bobbin + 1}."
+    :extend(bobbin, bells) =>
+      "The overseer nods. That's a start. Tie bobbin {bobbin + 1} to {bells}."
     :tie(bobbin, bells) => "The overseer nods. Tie bobbin {bobbin + 1} to {bells}."
     :ready => `The overseer has nothing to add. Type "check".`
   }

@@ -156,7 +156,7 @@ fn Referee.ask_choices(edit self, bobbin: Size) {
     }
 }
 
-// These floors are too large to list their solutions, so a hint is held against the known one.
+// Listing a floor's solutions is too slow to do in every visit, so a hint is held against one.
 fn Referee.ask_hint(edit self) {
   reply = @game.respond("hint")
   ties = @floor().ties()
@@ -168,7 +168,12 @@ fn Referee.ask_hint(edit self) {
       expect ties[bobbin] != ""
       expect List
         .filled_by(bobbin + 1, at => at)
-        .any(at => ties[at] != "" and ties[at] != known[at])
+        .any(at => letters_of(ties[at]).any(bell => not known[at].contains(bell)))
+    }
+    [.., "start.", "Tie", "bobbin", number, "to", bells] => {
+      bobbin = (number.to_int() else panic("not a bobbin")) - 1
+      expect 0 < ties[bobbin].size < bells.size and @floor().refusal(bobbin, bells) is none
+      expect letters_of(ties[bobbin]).all(bell => bells.contains(bell))
     }
     [.., "Tie", "bobbin", number, "to", bells] => {
       bobbin = (number.to_int() else panic("not a bobbin")) - 1
