@@ -3,7 +3,10 @@ import ./bells { Bells, no_bells }
 import ./design { Design }
 import ./floor { Bobbin }
 import ./inspection { Break, can_happen, is_reliable }
-import ./solver { completes, finish, fits, is_choice, keeps, passing_tie_is_choice, tightest }
+import ./solver {
+  completes, finish, fits, is_choice, keeps, passing_tie_is_allowed, passing_tie_is_choice,
+  tightest,
+}
 
 // `tie` is for an untied bobbin. `extend` has the whole combination for one that lacks a cord.
 pub type Hint = untie(Bobbin) | extend(Bobbin, Bells) | tie(Bobbin, Bells) | ready
@@ -50,6 +53,18 @@ pub spec fn is_first_lack(design: Design, bobbin: Bobbin, bells: Bells) -> Bool 
     }
 }
 
+// The tie isn't refused, takes off no cord, and leaves a design that only needs cords added.
+pub spec fn is_harmless(design: Design, bobbin: Bobbin, bells: Bells) -> Bool {
+  bobbin < design.ties.size
+    and design.refusal(bobbin, bells) is none
+    and design.ties[bobbin].is_within(bells)
+    and any passing: Design {
+      is_reliable(passing)
+        and passing.floor == design.floor
+        and keeps(passing, design.ties.with_item_at(bobbin, bells))
+    }
+}
+
 pub fn hint(design: Design) -> Hint {
   // The player is told to untie exactly when no passing design keeps all their cords.
   claim (result is :untie(_)) == not can_keep_all(design)
@@ -67,8 +82,20 @@ pub fn hint(design: Design) -> Hint {
       and any passing: Design { completes(passing, design) and passing.ties[bobbin] == bells }
   }
 
+  claim if result is :extend(bobbin, bells) | :tie(bobbin, bells) {
+    is_harmless(design, bobbin, bells)
+  }
+
   claim (result is :ready) == is_reliable(design)
   claim terminates
+
+  prove every passing: Design, bobbin: Bobbin {
+    if bobbin < design.ties.size and keeps_first(passing, design, design.ties.size) {
+      design.refusal(bobbin, passing.ties[bobbin]) is none
+    }
+  } by {
+    passing_tie_is_allowed(passing, design, bobbin)
+  }
 
   if first_mistake(design) is some(bobbin) { return :untie(bobbin) }
   if first_lack(design) is some((bobbin, bells)) { return :extend(bobbin, bells) }

@@ -162,11 +162,7 @@ pub proof fn passing_tie_is_choice(passing: Design, design: Design, bobbin: Bobb
 
   wanted = passing.ties[bobbin]
   may_stick = design.floor.may_stick
-  prove every bell: Bell {
-    if wanted.has(bell) { design.has_room(bobbin, bell) }
-  } by {
-    fewer_cords(design.ties.with_item_at(bobbin, wanted), passing.ties, bell)
-  }
+  passing_tie_is_allowed(passing, design, bobbin)
 
   prove every other, tied in passing.ties {
     every fault: Fault {
@@ -181,6 +177,20 @@ pub proof fn passing_tie_is_choice(passing: Design, design: Design, bobbin: Bobb
   prove every fault: Fault { ringing(no_bells, fault) == no_bells }
   prove every other, tied in passing.ties {
     if other != bobbin { never_ring_alike(wanted, tied, may_stick) }
+  }
+}
+
+// If a design keeps all the player's cords, then any one of its ties is in reach and has room.
+pub proof fn passing_tie_is_allowed(passing: Design, design: Design, bobbin: Bobbin) {
+  require passing.floor == design.floor, keeps(passing, design.ties), bobbin < design.ties.size
+
+  claim design.refusal(bobbin, passing.ties[bobbin]) is none
+
+  wanted = passing.ties[bobbin]
+  prove every bell: Bell {
+    if wanted.has(bell) { design.has_room(bobbin, bell) }
+  } by {
+    fewer_cords(design.ties.with_item_at(bobbin, wanted), passing.ties, bell)
   }
 }
 
