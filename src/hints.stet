@@ -83,7 +83,7 @@ pub fn hint(design: Design) -> Hint {
   }
 
   claim if result is :extend(bobbin, bells) | :tie(bobbin, bells) {
-    is_harmless(design, bobbin, bells)
+    is_harmless(design, bobbin, bells) and bells != design.ties[bobbin]
   }
 
   claim (result is :ready) == is_reliable(design)
@@ -107,6 +107,8 @@ pub fn hint(design: Design) -> Hint {
   prove can_happen(design, Break { bobbin, fault: :all_ring })
 
   finished = finish(design, []) else panic("a design that lacks no cord can be finished")
+  prove can_happen(finished, Break { bobbin, fault: :all_ring })
+
   :tie(bobbin, finished.ties[bobbin])
 }
 
@@ -138,7 +140,10 @@ fn first_mistake(design: Design) -> Bobbin? {
 
 // In a design with no mistake, the first tied bobbin that needs more cords, and all of its bells.
 fn first_lack(design: Design) -> (Bobbin, Bells)? {
-  claim if result is some((bobbin, bells)) { is_first_lack(design, bobbin, bells) }
+  claim if result is some((bobbin, bells)) {
+    is_first_lack(design, bobbin, bells) and bells != design.ties[bobbin]
+  }
+
   claim if result is none {
     any passing: Design { completes(passing, design) }
   }
@@ -173,4 +178,53 @@ fn first_lack(design: Design) -> (Bobbin, Bells)? {
   }
 
   none
+}
+
+// `after` is what a player makes of `before` by doing as the hint says.
+pub spec fn follows(before: Design, advice: Hint, after: Design) -> Bool {
+  after.floor == before.floor and match advice {
+    :untie(bobbin) =>
+      bobbin < before.ties.size and after.ties == before.ties.with_item_at(bobbin, no_bells)
+    :extend(bobbin, bells) | :tie(bobbin, bells) =>
+      bobbin < before.ties.size and after.ties == before.ties.with_item_at(bobbin, bells)
+    :ready => false
+  }
+}
+
+// A loose bound on the hints that are still to come. They untie bobbins until the rest can be kept,
+// and from then on each adds cords, which raises a bobbin's bits toward 255.
+pub spec fn hints_left(design: Design) -> Int {
+  if can_keep_all(design) {
+    design.ties.sum(tied => 255 - Int(tied.bits))
+  } else {
+    255 * design.ties.size + design.ties.count(tied => not tied.is_empty())
+  }
+}
+
+// Following the hints can't go on forever, so it ends at `ready`, with a design that passes.
+pub proof fn hints_run_out(before: Design, after: Design) {
+  claim if hint(before) returns advice and follows(before, advice, after) {
+    0 <= hints_left(after) < hints_left(before)
+  }
+
+  if hint(before) returns advice and follows(before, advice, after) {
+    prove 0 <= after.ties.sum(tied => 255 - Int(tied.bits)) <= 255 * after.ties.size
+    match advice {
+      :untie(_) => {
+        prove not can_keep_all(before)
+        prove after.ties.count(tied => not tied.is_empty())
+          < before.ties.count(tied => not tied.is_empty())
+        prove hints_left(after) < hints_left(before)
+      }
+      :extend(bobbin, bells) | :tie(bobbin, bells) => {
+        prove can_keep_all(before)
+        prove is_harmless(before, bobbin, bells)
+        prove can_keep_all(after)
+        prove before.ties[bobbin] != bells
+        prove before.ties[bobbin].bits < bells.bits
+        prove hints_left(after) < hints_left(before)
+      }
+      :ready => {}
+    }
+  }
 }
