@@ -210,19 +210,12 @@ pub proof fn hints_run_out(before: Design, after: Design) {
   if hint(before) returns advice and follows(before, advice, after) {
     prove 0 <= after.ties.sum(tied => 255 - Int(tied.bits)) <= 255 * after.ties.size
     match advice {
-      :untie(_) => {
-        prove not can_keep_all(before)
-        prove after.ties.count(tied => not tied.is_empty())
-          < before.ties.count(tied => not tied.is_empty())
-        prove hints_left(after) < hints_left(before)
-      }
+      :untie(_) => { prove not can_keep_all(before) }
       :extend(bobbin, bells) | :tie(bobbin, bells) => {
-        prove can_keep_all(before)
         prove is_harmless(before, bobbin, bells)
         prove can_keep_all(after)
         prove before.ties[bobbin] != bells
         prove before.ties[bobbin].bits < bells.bits
-        prove hints_left(after) < hints_left(before)
       }
       :ready => {}
     }

@@ -174,7 +174,6 @@ pub proof fn passing_tie_is_choice(passing: Design, design: Design, bobbin: Bobb
     }
   }
 
-  prove every fault: Fault { ringing(no_bells, fault) == no_bells }
   prove every other, tied in passing.ties {
     if other != bobbin { never_ring_alike(wanted, tied, may_stick) }
   }
@@ -189,16 +188,5 @@ pub proof fn passing_tie_is_allowed(passing: Design, design: Design, bobbin: Bob
   wanted = passing.ties[bobbin]
   prove every bell: Bell {
     if wanted.has(bell) { design.has_room(bobbin, bell) }
-  } by {
-    fewer_cords(design.ties.with_item_at(bobbin, wanted), passing.ties, bell)
   }
-}
-
-proof fn fewer_cords(some_ties: [Bells], all_ties: [Bells], bell: Bell) {
-  require some_ties.size == all_ties.size
-  require every bobbin, tied in some_ties {
-    if tied.has(bell) { all_ties[bobbin].has(bell) }
-  }
-
-  claim some_ties.count(tied => tied.has(bell)) <= all_ties.count(tied => tied.has(bell))
 }
