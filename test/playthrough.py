@@ -50,6 +50,13 @@ for floor in range(1, 9):
 assert "The mill is yours" in game.stdout.read()
 assert game.wait(10) == 0
 
+# A hint searches once or twice for each tied bobbin, so these are among the slowest cords for it.
+# The time limit allows each hint a fifth of a second, which is over ten times what it needs.
+rough = "BC E CE E G AD BDF AD CD H C EFG D DH AFH DF GH FH EGH F".split()
+lines = "floor 8\n" + "".join(f"{n} {tied}\n" for n, tied in enumerate(rough, 1)) + "hint\n" * 100
+ran = subprocess.run([PROGRAM], input=lines, capture_output=True, text=True, timeout=20, check=True)
+assert ran.stdout.count("That's a start. Tie bobbin 2 to AE.") == 100
+
 # A very long game on the largest floor, and then a very long line.
 lines = "floor 8\n" + "2 AB\n2 AD\ncheck\n" * 10_000 + "2 " + "A " * 2_000_000 + "\nquit\n"
 ran = subprocess.run([PROGRAM], input=lines, capture_output=True, text=True, timeout=60, check=True)
