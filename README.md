@@ -63,8 +63,12 @@ The proofs start from a command that has been read, and stop at the flaws, ringi
 
 **Help**
 - The choices for a bobbin are exactly the combinations that are in reach, have room, are always heard and can't ring like another bobbin.
-- The search for a solution always ends. It finds one exactly when some passing design for that floor has the player's ties, and what it finds is such a design. Keeping a tie means keeping exactly those bells on that bobbin.
-- A hint says to untie exactly when there's no such design. On a floor that can be solved, it then names the first bobbin that can't stay along with those before it. A tie that it suggests is part of such a design, and it has nothing to add exactly when the design passes.
+- The search for a solution always ends. It finds one exactly when some passing design for that floor has the ties and cords that it's asked for, and what it finds is such a design.
+- A hint says to untie exactly when no passing design keeps all the player's cords, with or without more. On a floor that can be solved, it then names the first bobbin whose cords can't be kept along with those before it.
+- A hint adds to a tied bobbin exactly when the cords can all be kept, but the tied bobbins can't all stay just as they are. It names the first that can't stay along with those before it. The bells come from a passing design that keeps all the cords, and leaves the earlier tied bobbins as they are.
+- Any other tie that it suggests is for an untied bobbin, and is part of a passing design that leaves every tied bobbin as it is.
+- A tie that a hint suggests is never refused, takes off no cord, and leaves a design that can be finished by only adding cords.
+- Following the hints can't go on forever, and a hint has nothing to add exactly when the design passes.
 
 The claims share a few short definitions with the code: `Bells.has`, `Design.load`, `Design.has_room`, `Fault.is_possible`, `sound_of` and `Game.design`. A slip in one would change both, so the tests compare the game with a model that works on letters.
 
@@ -73,8 +77,8 @@ The claims share a few short definitions with the code: `Bells.has`, `Design.loa
 - Reading commands, and putting everything into words and charts. The printed rejection is compared with the model's on every design of three bobbins and four bells, and on random ones of twenty bobbins.
 - That `untie`, `choices` and `hint` act on the bobbin and the cords that the player means, and that a refusal names the right bobbins. Also `undo`, `clear`, moving between floors, when a break is called off and when the game ends. src/visit.tests plays random visits to their end, and checks the replies against the model.
 - That a rejection lists no flaw twice, and no pair that shares only silence.
-- The order of the choices, and which untied bobbin a hint picks.
-- That each of the eight floors can be solved, and that following the hints leads to a pass.
+- The order of the choices, which untied bobbin a hint picks, which combination it gives if several would do, and that it comes quickly.
+- That each of the eight floors can be solved, so that there's always a hint to give, and that its advice is true. Each sentence of advice is checked against the floor and a list of all its solutions.
 - That three staged breaks in four have a stuck bell, and that no bobbin or bell is favored. These are counted over thousands of breaks.
 
 ## What's checked at run time
