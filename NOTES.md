@@ -14,6 +14,9 @@ None.
 8. A tie that a hint suggests is never refused, takes off none of my cords, and leaves a design that I can finish by only adding cords.
 9. Following the hints, from any cords, ends in a design that passes.
 10. A floor's advice is true of that floor.
+11. Every drawn floor has exactly one design that passes, and is of the size, kind and grade that I asked for.
+12. The line that a floor gives for playing it again always brings me that same floor.
+13. Every request that isn't refused gets its floor within a second, and a hint there comes within half a second, whatever my cords.
 
 ## Other rules that a player would notice
 - A break that can ring nothing is rejected. Where a bell may stick, every bobbin therefore needs at least two bells.
@@ -25,10 +28,16 @@ None.
 - Where bells may stick, three staged breaks in four have one of the bobbin's own bells stuck.
 - A staged break stays the same until it's answered. Changing the cords or the floor calls it off.
 - A wrong guess reveals the answer, and stages a break at a different bobbin. It costs nothing, since the design is the puzzle.
-- A right guess moves to the next floor that isn't cleared, going round to the first. The game ends when all are cleared, on `quit`, or when the input ends.
+- A right guess on one of the mill's eight floors moves to the next of those eight that isn't cleared, going round to the first. If none is left, the player stays and gets the finale, each time. A right guess on a drawn floor stays there. Whenever the player stays, the reply ends by offering `draw` or `quit`.
+- The game ends only on `quit`, or when the input ends.
 - Each floor keeps its own cords and its own undo history for the whole visit. A cleared floor stays cleared.
 - If some passing design has exactly the player's bells on every tied bobbin, a hint ties the untied bobbin that has the fewest choices, or says to `check` if there's none.
 - Otherwise, if some passing designs keep all the player's cords, a hint adds cords. It names the first tied bobbin that none of them leaves exactly as it is along with the tied bobbins before it. It gives that bobbin's whole combination, from one of them that leaves those earlier bobbins as they are.
 - Otherwise a hint says to untie the first bobbin whose cords no passing design keeps along with the cords of those before it.
 - A hint changes nothing, and comes with no wait that a player would notice. The same cords always get the same hint.
 - Commands and bells may be in either case, and an empty line shows the floor again.
+- A drawn floor's one design uses every bell. With no cords tied, at least half of its bobbins have two or more choices.
+- Drawn floors are numbered from 9. Asking for one that the visit already has is the same as going to it by `floor`.
+- With five bells or more, patterns 1 to 100 give at least 90 different charts.
+- A pattern that the game picks is one that no floor of this visit has, of any size, kind or grade. Only a visit that has used all 999999 gets one again. The picks and the staged breaks don't affect each other.
+- A refused `draw` changes nothing, and leaves a staged break waiting. It's told the first thing that's wrong, out of its form, bells, bobbins, grade and pattern. The words have to come in order. Any whole number fits the form, even a negative or a huge one, and is then refused for its range.
