@@ -2,6 +2,7 @@
 import ./bells { Bells, no_bells }
 import ./design { Design }
 import ./floor { Floor }
+import ./request { Kind, Shape }
 
 pub fn bells_of(letters: Str) -> Bells { Bells.parse(letters) else panic("not bells: {letters}") }
 
@@ -19,6 +20,21 @@ pub fn tied_as(floor: Floor, ties: Str) -> Design {
 pub fn free_design(ties: Str, may_stick: Bool) -> Design {
   count = ties.words().count()
   tied_as(Floor.new("Test", "", may_stick, List.filled(8, count), "ABCDEFGH ".repeat(count)), ties)
+}
+
+// Every size, kind and grade that can be drawn, from the owner's table for 3 to 8 bells.
+pub fn all_shapes() -> List<Shape> {
+  var shapes = List<Shape>()
+  for (kind, row) in [(Kind.sound, [7, 15, 20, 20, 20, 20]), (Kind.rusty, [0, 0, 0, 10, 14, 20])] {
+    for bells in 3..=8 {
+      for bobbins in bells + 1..=row[bells - 3] {
+        shapes.push(Shape { bobbins, bells, kind, grade: :easy })
+        if bells >= 5 { shapes.push(Shape { bobbins, bells, kind, grade: :hard }) }
+      }
+    }
+  }
+
+  shapes
 }
 
 // A model of the spec that works on letters, and calls none of the game's code. It lists all that
