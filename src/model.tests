@@ -86,6 +86,20 @@ pub fn ModelFloor.choices(self, bobbin: Size) -> List<Text> {
     .sorted_by(wanted => (wanted.size, wanted[..]))
 }
 
+// The ties of a player who keeps tying a bobbin that has just one choice. This player starts from
+// the last bobbin, where the game starts from the first.
+pub fn ModelFloor.forced_ties(self) -> List<Text> {
+  var ties = @ties()
+  for bobbin in reverse 0..ties.size {
+    if ties[bobbin].is_empty() and @choices(bobbin) is [only] {
+      ties[bobbin] = only
+      return ModelFloor { ..self, history: [ties] }.forced_ties()
+    }
+  }
+
+  ties
+}
+
 // Every passing design for the floor.
 pub fn ModelFloor.solutions(self) -> List<List<Text>> {
   @solutions_among(@reaches.map(reach => combinations_of(reach)), [])

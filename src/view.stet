@@ -6,6 +6,7 @@ import ./drill { Drill }
 import ./floor { Bobbin, Floor }
 import ./hints { Hint }
 import ./inspection { Break, Flaw, sound_of }
+import ./request { Request }
 
 pub const welcome = """
   WHICH THREAD SNAPPED
@@ -64,6 +65,17 @@ fn summary(floor: Floor) -> Text {
 
 pub fn heading(level: Size, floor: Floor) -> Text {
   "Floor {level + 1}, {floor.name}: {summary(floor)}.\n{floor.advice}"
+}
+
+pub fn pattern_name(request: Request) -> Text { "Pattern {request.pattern}" }
+
+pub fn pattern_advice(request: Request) -> Text {
+  advice = match request.shape.grade {
+    :easy => "One design passes. Keep tying a bobbin that has just one choice."
+    :hard => "One design passes, and it takes more than counting choices to find it."
+  }
+
+  "{advice}\nTo play it again, type \"{request.line()}\"."
 }
 
 pub fn floor_entry(level: Size, floor: Floor, is_current: Bool, is_cleared: Bool) -> Text {

@@ -1,0 +1,106 @@
+// Draws a fresh floor. It picks a solution, and hides it by widening the bobbins' reaches.
+//
+// Players share floors by their patterns, so a request has to go on giving the same floor. Any
+// change to the steps or the constants here, or to those in grading.stet, would redraw them all.
+import random
+import ./bells { Bell, Bells, no_bells }
+import ./design { Design }
+import ./floor { Bobbin, Floor }
+import ./grading { has_no_rival, is_easy, suits }
+import ./request { Grade, Request, Shape, objection }
+import ./ringing { mix_up }
+import ./view
+
+// The most bells that a bobbin can reach besides those of the solution.
+const max_decoys = 2
+
+pub fn draw(request: Request) -> Floor {
+  require objection(request.shape, request.pattern) is none
+
+  shape = request.shape
+  stream = 1000 * shape.bobbins + 100 * shape.bells + 10 * Int(shape.kind) + Int(shape.grade)
+  var rng = random.stream(request.pattern, stream)
+  loop {
+    ties = pick_ties(shape, edit rng) else continue
+    floor = widened(snug_floor(request, ties), ties, shape.grade, edit rng)
+    if suits(design_on(floor, ties), shape) { return floor }
+  }
+}
+
+// Picks ties that pass, or returns none if the combinations run out. No tie has a cord to spare,
+// since taking that off would make a second solution.
+fn pick_ties(shape: Shape, edit rng: random.Rng) -> List<Bells>? {
+  may_stick = shape.kind.may_stick
+  var free = List.filled_by(1 << shape.bells, bits => Bells { bits: u8(bits) })
+  var ties = List<Bells>(), idle = free[free.size - 1]
+  free.retain(bells => mix_up(bells, no_bells, may_stick) is none)
+  for _ in 0..shape.bobbins {
+    lean = free.filter(bells => not free.any(part => part != bells and part.is_within(bells)))
+
+    // Every bell has to be used, so the idle ones come first.
+    fresh = lean.filter(bells => not bells.shared_with(idle).is_empty())
+    pool = if fresh.is_empty() { lean } else { fresh }
+    if pool.is_empty() { return none }
+
+    picked = pool[rng.below(pool.size)]
+    ties.push(picked)
+    idle = idle.without(picked)
+    free.retain(bells => mix_up(bells, picked, may_stick) is none)
+  }
+
+  rng.shuffle(edit ties)
+  ties
+}
+
+// A floor with just enough reach and room for these ties.
+fn snug_floor(request: Request, ties: [Bells]) -> Floor {
+  Floor {
+    name: view.pattern_name(request),
+    advice: view.pattern_advice(request),
+    may_stick: request.shape.kind.may_stick,
+    limits: List.filled_by(request.shape.bells, bell => ties.count(tied => tied.has(bell))),
+    reaches: copy ties,
+  }
+}
+
+// Brings more bells into reach, one at a time, as long as the ties stay the only solution, and an
+// easy floor stays easy.
+fn widened(take floor: Floor, ties: [Bells], grade: Grade, edit rng: random.Rng) -> Floor {
+  for (bobbin, bell) in decoys(ties, floor.limits.size, edit rng) {
+    reach = floor.reaches[bobbin]
+    if reach.without(ties[bobbin]).list().size == max_decoys { continue }
+
+    floor.reaches[bobbin] = Bells { bits: reach.bits | Bells.only(bell).bits }
+    is_fair = match grade {
+      :easy => is_easy(floor)
+      :hard => has_no_rival(design_on(floor, ties))
+    }
+
+    if not is_fair { floor.reaches[bobbin] = reach }
+  }
+
+  floor
+}
+
+// Each bobbin with each bell that it isn't tied to. Bobbins with few bells are the likeliest to
+// have just one choice, so they come first, and a hard floor takes fewer tries.
+fn decoys(ties: [Bells], bell_count: Size, edit rng: random.Rng) -> List<(Bobbin, Bell)> {
+  var found = List<(Bobbin, Bell)>()
+  for bobbin, tied in ties {
+    for bell in 0..bell_count {
+      if not tied.has(bell) { found.push((bobbin, bell)) }
+    }
+  }
+
+  rng.shuffle(edit found)
+  found.sorted_by(((bobbin, _)) => ties[bobbin].list().size)
+}
+
+fn design_on(floor: Floor, ties: [Bells]) -> Design {
+  var design = Design(floor)
+  for bobbin, tied in ties {
+    design.tie(bobbin, tied) catch _ { panic("the floor was made to fit these ties") }
+  }
+
+  design
+}
