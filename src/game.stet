@@ -3,30 +3,51 @@ import random
 import ./bells { Bells, no_bells }
 import ./command { Command }
 import ./design { Design, Refusal }
+import ./drawing
 import ./drill { Drill, stage }
 import ./floor { Bobbin }
 import ./hints
 import ./inspection { inspect, is_reliable }
 import ./mill
+import ./request { Request, Shape, max_pattern, objection }
 import ./solver
 import ./view
 
 // How far the player has got with one floor. `earlier` has the designs that undo goes back to.
-type Progress { design: Design, earlier: List<Design> = [], is_cleared: Bool = false }
+type Progress {
+  design: Design,
+  earlier: List<Design> = [],
+  is_cleared: Bool = false,
+  request: Request? = none,  // what the floor was drawn from, unless it's one of the mill's own
+}
   claim every undone in @earlier { undone.floor == @design.floor }
+
+// The mill's own floors count as easy.
+fn Progress.shape(self) -> Shape {
+  if @request is some(request) { return request.shape }
+
+  floor = @design.floor
+  Shape {
+    bobbins: floor.bobbin_count(),
+    bells: floor.limits.size,
+    kind: if floor.may_stick { :rusty } else { :sound },
+    grade: :easy,
+  }
+}
 
 pub type Game {
   floors: List<Progress>,
   level: Size = 0,       // the floor that the player is on
   drill: Drill? = none,  // the break that's waiting to be identified
-  rng: random.Rng,
+  rng: random.Rng,       // stages the breaks
+  pattern_rng: random.Rng,
   pub readonly is_over: Bool = false,
 } where level < floors.size
   // A staged break is always about the cords that the player sees.
   claim if @drill is some(staged) { staged.design == @floors[@level].design }
   // Nothing changes a floor's reaches or limits, or whether its bells may stick.
   claim every method {
-    @floors.size == old @floors.size
+    @floors.size >= old @floors.size
       and every level, was in old @floors { @floors[level].design.floor == was.design.floor }
   }
   // Only a guess changes which floors are cleared.
@@ -51,6 +72,7 @@ pub fn Game.new(seed: Int) -> Game {
   Game {
     floors: mill.floors.map(floor => Progress { design: Design(floor) }),
     rng: random.new(seed),
+    pattern_rng: random.stream(seed, 1),
   }
 }
 
@@ -71,14 +93,16 @@ spec fn is_wrong_answer(game: Game, typed: Command) -> Bool {
 
 // The same floors are cleared as before, along with the player's if `is_won`.
 spec fn clears_only(before: Game, after: Game, is_won: Bool) -> Bool {
-  after.floors.size == before.floors.size and every level, was in before.floors {
-    after.floors[level].is_cleared == (was.is_cleared or (is_won and level == before.level))
+  after.floors.size >= before.floors.size and every level, now in after.floors {
+    now.is_cleared
+      == ((level < before.floors.size and before.floors[level].is_cleared)
+        or (is_won and level == before.level))
   }
 }
 
 // Every floor has the same cords as before, apart from the player's if `may_retie`.
 spec fn keeps_cords(before: Game, after: Game, may_retie: Bool) -> Bool {
-  after.floors.size == before.floors.size and every level, was in before.floors {
+  after.floors.size >= before.floors.size and every level, was in before.floors {
     (may_retie and level == before.level) or after.floors[level].design == was.design
   }
 }
@@ -86,6 +110,8 @@ spec fn keeps_cords(before: Game, after: Game, may_retie: Bool) -> Bool {
 spec fn is_about_cords(typed: Command) -> Bool {
   typed is :tie(_, _) | :untie(_, _) | :undo | :clear
 }
+
+spec fn is_draw(typed: Command) -> Bool { typed is :draw(_, _) | :draw_another }
 
 // The player stays on their floor, where the bobbin gets exactly these bells unless that's refused.
 spec fn ties_as_asked(before: Game, after: Game, bobbin: Int, wanted: Bells) -> Bool {
@@ -130,6 +156,9 @@ pub fn Game.respond(edit self, line: Str) -> Text {
   claim keeps_cords(old self, self, said is some(it) and is_about_cords(it))
   claim if said is some(:tie(number, bells)) { ties_as_asked(old self, self, number - 1, bells) }
 
+  // Only `draw` adds a floor.
+  claim @floors.size == old @floors.size or (said is some(it) and is_draw(it))
+
   typed = command.parse(line) else return view.not_understood
   @obey(typed) catch e { view.no_such(e.noun, e.number, e.count) }
 }
@@ -140,6 +169,7 @@ fn Game.obey(edit self, typed: Command) -> Text {
   claim if typed is :check { succeeds and answers_check(old self, self, result) }
   claim keeps_cords(old self, self, is_about_cords(typed))
   claim if typed is :tie(number, bells) { ties_as_asked(old self, self, number - 1, bells) }
+  claim @floors.size == old @floors.size or is_draw(typed)
 
   match typed {
     :tie(number, bells) => @tie(@bobbin(number), bells)
@@ -160,6 +190,9 @@ fn Game.obey(edit self, typed: Command) -> Text {
     :show => @show()
     :list_floors => @list_floors()
     :go_to(number) => @go_to(index_of("floor", number, @floors.size))
+    :draw(shape, pattern) => @draw(shape, pattern)
+    :draw_another => @draw(@floors[@level].shape(), none)
+    :malformed_draw => view.malformed_draw
     :help => view.help
     :quit => {
       @is_over = true
@@ -192,6 +225,31 @@ fn Game.go_to(edit self, level: Size) -> Text {
   if level != @level { @drill = none }
   @level = level
   @show()
+}
+
+fn Game.draw(edit self, shape: Shape, pattern: Int?) -> Text {
+  if objection(shape, pattern) is some(reason) { return view.objection(shape, reason) }
+
+  request = Request { shape, pattern: pattern else @unused_pattern() }
+  if @floors.find_where(progress => progress.request == request) is some(level) {
+    return @go_to(level)
+  }
+
+  @floors.push(Progress { design: Design(drawing.draw(request)), request })
+  @go_to(@floors.size - 1)
+}
+
+fn Game.unused_pattern(edit self) -> Int {
+  used = @floors.filter_map(progress => progress.request?.pattern)
+  pick_unused(Set.of(used), max_pattern, edit @pattern_rng)
+}
+
+// Picks a number from 1 to `most` that isn't used, unless they all are.
+fn pick_unused(used: Set<Int>, most: Int, edit rng: random.Rng) -> Int {
+  loop {
+    picked = 1 + rng.below(most)
+    if not used.has(picked) or used.size >= most { return picked }
+  }
 }
 
 fn Game.tie(edit self, bobbin: Bobbin, wanted: Bells) -> Text {

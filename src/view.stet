@@ -1,12 +1,12 @@
 // All the words and charts that the player sees. Each function returns whole lines, with no
 // newline after the last.
-import ./bells { Bell, Bells, letter }
+import ./bells { Bell, Bells, letter, max_bells }
 import ./design { Design, Refusal }
 import ./drill { Drill }
 import ./floor { Bobbin, Floor }
 import ./hints { Hint }
 import ./inspection { Break, Flaw, sound_of }
-import ./request { Request }
+import ./request { Objection, Request, Shape, fewest_hard_bells, max_pattern }
 
 pub const welcome = """
   WHICH THREAD SNAPPED
@@ -40,6 +40,19 @@ pub const not_understood = `I didn't follow that. Try "tie 1 AB", or "help".`
 
 pub fn no_such(noun: Str, number: Int, count: Size) -> Text {
   "There's no {noun} {number}. They run from 1 to {count}."
+}
+
+pub const malformed_draw = `Try "draw 12 5", or "draw 10 6 rusty hard".`
+
+pub fn objection(shape: Shape, reason: Objection) -> Text {
+  kind = shape.kind
+  match reason {
+    :bells => "{kind.title} floors have {kind.fewest_bells} to {max_bells} bells."
+    :bobbins(most) =>
+      "With {shape.bells} {kind.name} bells, draw {shape.bells + 1} to {most} bobbins."
+    :grade => "A hard floor needs at least {fewest_hard_bells} bells."
+    :pattern => "Patterns run from 1 to {max_pattern}."
+  }
 }
 
 // Joins words as in "1, 2 and 3".
