@@ -213,7 +213,8 @@ fn Game.show(self) -> Text {
 fn Game.list_floors(self) -> Text {
   var lines = List<Text>()
   for level, progress in @floors {
-    lines.push(view.floor_entry(level, progress.design.floor, level == @level, progress.is_cleared))
+    floor = progress.design.floor
+    lines.push(view.floor_entry(level, @floors.size, floor, level == @level, progress.is_cleared))
   }
 
   lines.join("\n")

@@ -447,3 +447,39 @@ test "picking finds the last unused pattern, and still ends when there's none" (
   expect pick_unused(Set.of([1, 2, 4]), 4, edit rng) == 3
   expect 1 <= pick_unused(Set.of([1, 2, 3, 4]), 4, edit rng) <= 4
 }
+
+test "the list of floors keeps its columns as the numbers get longer" {
+  var game = Game(1)
+  expect game.play("draw 4 3 1; floors").lines()[7..].join("\n") == """
+      [ ] 8  The Great Hall      20 bobbins, 8 bells, any one of which may stick
+    > [ ] 9  Pattern 1           4 bobbins, 3 sound bells
+    """
+  expect game.play("draw 7 6 rusty 999999; floors").lines()[7..].join("\n") == """
+      [ ]  8  The Great Hall      20 bobbins, 8 bells, any one of which may stick
+      [ ]  9  Pattern 1           4 bobbins, 3 sound bells
+    > [ ] 10  Pattern 999999      7 bobbins, 6 bells, any one of which may stick
+    """
+
+  lines = game.play("draw 4 3;".repeat(90) + "floors").lines().map(line => "{line}")
+  expect lines[0].starts_with("  [ ]   1  The") and lines[99].starts_with("> [ ] 100  Pattern")
+}
+
+test "the help and the widest drawn floor fit 80 columns" {
+  expect reply_to(each("help", "draw 20 8 rusty hard 999999")).lines().all(line => line.size <= 80)
+}
+
+test "the help gives the form of draw, and the most bobbins that it allows" {
+  help = reply_to("help")
+  expect help.contains("draw BOBBINS BELLS [sound|rusty] [easy|hard] [PATTERN]")
+
+  kind = each("sound", "rusty")
+  var row = "    {kind}"
+  for bells in 3..=8 {
+    refusal = reply_to("draw 99 {bells} {kind}")
+    row.add(
+      if refusal.words().list() is [.., most, "bobbins."] { most.pad_start(4) } else { "    " }
+    )
+  }
+
+  expect help.lines().has(row)
+}

@@ -29,10 +29,23 @@ pub const help = """
   hint        Ask the overseer for one step.
   show        Show this floor again.
   floors      List the floors. "floor 5" goes to the fifth.
+  draw 12 5   Draw a fresh floor with 12 bobbins and 5 bells, and go there.
+  draw        Draw a fresh floor of this one's size, kind and grade.
   quit        Leave the mill. Nothing is saved.
 
   In the chart, a letter is a cord, a dot is a bell within reach, and a gap is a
   bell that's too far away.
+
+  The full form is "draw BOBBINS BELLS [sound|rusty] [easy|hard] [PATTERN]". The
+  defaults are sound and easy. On a rusty floor, any one bell may stick. A hard
+  floor takes more than counting choices, and needs at least 5 bells. A pattern,
+  from 1 to 999999, brings the same floor in every visit.
+
+  There are always more bobbins than bells. The most bobbins are:
+
+      bells   3   4   5   6   7   8
+      sound   7  15  20  20  20  20
+      rusty              10  14  20
   """
 
 pub const nothing_to_undo = "There's nothing to undo on this floor."
@@ -91,10 +104,18 @@ pub fn pattern_advice(request: Request) -> Text {
   "{advice}\nTo play it again, type \"{request.line()}\"."
 }
 
-pub fn floor_entry(level: Size, floor: Floor, is_current: Bool, is_cleared: Bool) -> Text {
+// One line in a list of `count` floors.
+pub fn floor_entry(
+  level: Size,
+  count: Size,
+  floor: Floor,
+  is_current: Bool,
+  is_cleared: Bool,
+) -> Text {
   pointer = if is_current { ">" } else { " " }
   tick = if is_cleared { "[x]" } else { "[ ]" }
-  "{pointer} {tick} {level + 1}  {floor.name.pad_end(20)}{summary(floor)}"
+  number = "{level + 1}".pad_start("{count}".size)
+  "{pointer} {tick} {number}  {floor.name.pad_end(20)}{summary(floor)}"
 }
 
 fn chart_row(label: Str, floor: Floor, cell: fn(Bell) -> Text) -> Text {
