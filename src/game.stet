@@ -318,13 +318,15 @@ fn Game.guess(edit self, bobbin: Bobbin) -> Text {
   "{view.right_guess(staged)}\n\n{@move_on()}"
 }
 
-// Goes up to the next floor that isn't cleared, starting again from the bottom if need be.
+// From one of the mill's own floors, goes up to the next of them that isn't cleared, starting again
+// from the bottom if need be.
 fn Game.move_on(edit self) -> Text {
-  for step in 1..@floors.size {
-    level = (@level + step) % @floors.size
+  if @level >= mill.floors.size { return view.offer_to_draw }
+
+  for step in 1..mill.floors.size {
+    level = (@level + step) % mill.floors.size
     if not @floors[level].is_cleared { return @go_to(level) }
   }
 
-  @is_over = true
-  view.finale
+  "{view.finale}\n\n{view.offer_to_draw}"
 }

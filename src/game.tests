@@ -195,18 +195,46 @@ test "a hint unties the first bobbin whose cords can't be kept along with those 
   expect reply_to("3 ABC; hint") == "{frown} Untie bobbin 3."
 }
 
-test "the game ends when every floor is cleared, whichever the player starts on" {
+// Follows the hints from no cords, and returns the reply to the right guess.
+fn Game.win(edit self) -> Text {
+  while hints.hint(@design()) is :tie(bobbin, bells) { _ = @play("{bobbin + 1} {bells}") }
+  answer = @culprit(@play("check"))
+  @play("{answer}")
+}
+
+const offer = `Type "draw" for a fresh floor, or "quit".`
+
+test "the finale comes when every floor is cleared, whichever the player starts on" {
   var game = Game(1)
   _ = game.play("floor {each(1, 6)}")
-  var reply = ""
-  for _ in mill.floors {
-    expect not game.is_over
-    while hints.hint(game.design()) is :tie(bobbin, bells) { _ = game.play("{bobbin + 1} {bells}") }
-    answer = game.culprit(game.play("check"))
-    reply = game.play("{answer}")
-  }
+  for _ in 1..mill.floors.size { expect not game.win().contains(view.finale) }
+  expect game.win().ends_with("{view.finale}\n\n{offer}") and not game.is_over
+}
 
-  expect game.is_over and reply.ends_with(view.finale)
+test "a right guess on a drawn floor clears it, and stays there" {
+  var game = Game(1)
+  _ = game.play("draw 20 8 rusty 5")
+  expect game.tie_forced() == 20
+  alarm = game.play("check")
+  expect alarm.starts_with(view.passed)
+  expect game.play("{game.culprit(alarm)}").ends_with("Pattern 5 is cleared!\n\n{offer}")
+
+  marks = game.play("floors").lines().map(line => "{line[..5]}")
+  expect marks.size == 9 and marks[..8].all(mark => mark == "  [ ]") and marks[8] == "> [x]"
+}
+
+test "moving on and the finale pass over drawn floors" {
+  var game = Game(1)
+  _ = game.play("draw 12 5 1; floor 8")
+  for next in 1..=7 { expect game.win().contains("is cleared!\n\nFloor {next}, ") }
+  expect game.win().ends_with("The Mule Loft is cleared!\n\n{view.finale}\n\n{offer}")
+  expect game.play("floors").contains("  [ ] 9")
+
+  shown = game.play("draw")
+  expect shown.starts_with(
+    "Floor 10, Pattern {pattern_in(shown)}: 13 bobbins, 7 bells, any one of which may stick.\n"
+      + "One design passes. Keep tying"
+  )
 }
 
 test "undo takes back ties and clears, and skips what changed nothing" {

@@ -194,6 +194,8 @@ pub const finale = """
   without giving its name. The mill is yours.
   """
 
+pub const offer_to_draw = `Type "draw" for a fresh floor, or "quit".`
+
 pub fn alarm(drill: Drill) -> Text {
   peal = drill.heard().list().map(bell => "(( {letter(bell)} ))").join("  ")
   "The spindles hum... SNAP!\n\n    {peal}\n\nWhich bobbin was it? Type its number."

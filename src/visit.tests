@@ -130,7 +130,7 @@ fn Referee.guess(edit self, bobbin: Size) {
   praise = "Yes, it was bobbin {answer}. {mill.floors[@level].name} is cleared!"
   @floors[@level].is_cleared = true
   if @floors.all(floor => floor.is_cleared) {
-    expect reply == "{praise}\n\n{view.finale}"
+    expect reply == "{praise}\n\n{view.finale}\n\n{view.offer_to_draw}"
   } else {
     while @floor().is_cleared { @level = (@level + 1) % @floors.size }
     expect reply == "{praise}\n\n{@shown()}"
@@ -221,18 +221,18 @@ test "every reply in a whole visit is the model's" (seed: Int) {
   var rng = random.new(seed)
   var referee = Referee { game: Game(seed), floors: mill.floors.map(floor => ModelFloor(floor)) }
   var turn = 0
-  while not referee.game.is_over {
+  while not referee.floors.all(floor => floor.is_cleared) {
     turn += 1
     referee.play_one(edit rng)
     expect referee.game.respond("show") == referee.shown()
 
     // Chance alone would seldom reach the end, so a floor is won now and then.
-    if turn % 20 == 0 and not referee.game.is_over {
+    if turn % 20 == 0 {
       referee.solve()
       referee.guess(referee.alarm?.culprit else panic("a solution gets its break"))
     }
 
-    expect referee.game.is_over == referee.floors.all(floor => floor.is_cleared)
+    expect not referee.game.is_over
   }
 }
 

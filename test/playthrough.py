@@ -47,7 +47,9 @@ for floor in range(1, 9):
     [culprit] = [bobbin for bobbin, tied in ties.items() if heard in sounds(tied, may_stick)]
     say(culprit, f"Yes, it was bobbin {culprit}")
 
-assert "The mill is yours" in game.stdout.read()
+assert "The mill is yours" in "".join(read_until('Type "draw" for a fresh floor, or "quit".'))
+say("draw", "Floor 9, Pattern")
+say("quit", "The mill falls quiet.")
 assert game.wait(10) == 0
 
 # A hint searches once or twice for each tied bobbin, so these are among the slowest cords for it.
