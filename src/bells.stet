@@ -47,6 +47,16 @@ pub fn Bells.is_within(self, other: Bells) -> Bool {
   @without(other).is_empty()
 }
 
+// The bell, if the combination has just one.
+pub fn Bells.single(self) -> Bell? {
+  claim every bell: Bell { (result == bell) == (self == Bells.only(bell)) }
+
+  if @bits.is_power_of_two() { @bits.trailing_zeros() } else { none }
+}
+
+// A key that sorts combinations with the fewest bells first, and then in alphabetical order.
+pub fn Bells.rank(self) -> (Int, u8) { (@bits.count_ones(), ~@bits.reverse_bits()) }
+
 pub fn Bells.list(self) -> List<Bell> {
   claim every bell: Bell { result.has(bell) == @has(bell) }
   claim every at in 1..result.size { result[at - 1] < result[at] }
@@ -79,4 +89,8 @@ expect Bells.parse(each("I", "A1", "@", "é")) is none
 
 test "a combination reads back from its letters" (bells: Bells) {
   expect Bells.parse("{bells}") == bells
+}
+
+test "combinations rank by their size, and then by their letters" (a: Bells, b: Bells) {
+  expect (a.rank() < b.rank()) == ((a.list().size, "{a}") < (b.list().size, "{b}"))
 }

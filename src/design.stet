@@ -70,7 +70,7 @@ pub fn Design.refusal(self, bobbin: Bobbin, wanted: Bells) -> Refusal? {
       full.has(other) == (wanted.has(other) and not (other < bell and @has_room(bobbin, other)))
     }
 
-    if @has_room(bobbin, bell) { full = full.without(Bells.only(bell)) }
+    if wanted.has(bell) and @has_room(bobbin, bell) { full = full.without(Bells.only(bell)) }
   }
 
   if full.is_empty() { none } else { :full(full) }

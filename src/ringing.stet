@@ -32,14 +32,8 @@ pub fn explain(tied: Bells, heard: Bells, may_stick: Bool) -> Fault? {
   }
 
   if tied == heard { return :all_ring }
-  if not may_stick { return none }
-  for bell in 0..max_bells {
-    invariant every earlier in 0..bell { ringing(tied, :stuck(earlier)) != heard }
-
-    if ringing(tied, :stuck(bell)) == heard { return :stuck(bell) }
-  }
-
-  none
+  if not may_stick or not heard.is_within(tied) { return none }
+  :stuck(try tied.without(heard).single())
 }
 
 // Finds a fault for each of two bobbins that makes them ring alike. Whoever listens doesn't know

@@ -66,7 +66,7 @@ pub fn choices(design: Design, bobbin: Bobbin) -> List<Bells> {
     }
   }
 
-  found.sorted_by(wanted => (wanted.list().size, wanted.list()))
+  found.sorted_by(wanted => wanted.rank())
 }
 
 // The untied bobbin that has the fewest choices, with those choices.
