@@ -14,7 +14,10 @@ import ./view
 // The most bells that a bobbin can reach besides those of the solution.
 const max_decoys = 2
 
-pub fn draw(request: Request) -> Floor {
+// A drawn floor is kept as its one solution.
+pub type Drawn { pub readonly request: Request, pub readonly solution: Design }
+
+pub fn draw(request: Request) -> Drawn {
   require objection(request.shape, request.pattern) is none
 
   shape = request.shape
@@ -23,7 +26,8 @@ pub fn draw(request: Request) -> Floor {
   loop {
     ties = pick_ties(shape, edit rng) else continue
     floor = widened(snug_floor(request, ties), ties, shape.grade, edit rng)
-    if suits(design_on(floor, ties), shape) { return floor }
+    solution = design_on(floor, ties)
+    if suits(solution, shape) { return Drawn { request, solution } }
   }
 }
 

@@ -4,7 +4,7 @@ import ./request { max_pattern }
 
 // Holds a drawn floor against the model.
 fn expect_good_puzzle(shape: Shape, pattern: Int) {
-  floor = ModelFloor(draw(Request { shape, pattern }))
+  floor = ModelFloor(draw(Request { shape, pattern }).solution.floor)
   bells = "ABCDEFGH"[..shape.bells]
   expect floor.reaches.size == shape.bobbins and floor.limits.size == shape.bells
   expect floor.may_stick == (shape.kind is :rusty)

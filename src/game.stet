@@ -3,7 +3,7 @@ import random
 import ./bells { Bells, no_bells }
 import ./command { Command }
 import ./design { Design, Refusal }
-import ./drawing
+import ./drawing { Drawn }
 import ./drill { Drill, stage }
 import ./floor { Bobbin }
 import ./hints
@@ -18,13 +18,13 @@ type Progress {
   design: Design,
   earlier: List<Design> = [],
   is_cleared: Bool = false,
-  request: Request? = none,  // what the floor was drawn from, unless it's one of the mill's own
+  drawn: Drawn? = none,  // none for the mill's own floors
 }
   claim every undone in @earlier { undone.floor == @design.floor }
 
 // The mill's own floors count as easy.
 fn Progress.shape(self) -> Shape {
-  if @request is some(request) { return request.shape }
+  if @drawn is some(drawn) { return drawn.request.shape }
 
   floor = @design.floor
   Shape {
@@ -186,7 +186,7 @@ fn Game.obey(edit self, typed: Command) -> Text {
       bobbin = @bobbin(number)
       view.choices(bobbin, solver.choices(@design(), bobbin))
     }
-    :hint => view.hint(hints.hint(@design()))
+    :hint => view.hint(hints.hint(@design(), @floors[@level].drawn?.solution))
     :show => @show()
     :list_floors => @list_floors()
     :go_to(number) => @go_to(index_of("floor", number, @floors.size))
@@ -232,16 +232,17 @@ fn Game.draw(edit self, shape: Shape, pattern: Int?) -> Text {
   if objection(shape, pattern) is some(reason) { return view.objection(shape, reason) }
 
   request = Request { shape, pattern: pattern else @unused_pattern() }
-  if @floors.find_where(progress => progress.request == request) is some(level) {
+  if @floors.find_where(progress => progress.drawn?.request == request) is some(level) {
     return @go_to(level)
   }
 
-  @floors.push(Progress { design: Design(drawing.draw(request)), request })
+  drawn = drawing.draw(request)
+  @floors.push(Progress { design: Design(drawn.solution.floor), drawn })
   @go_to(@floors.size - 1)
 }
 
 fn Game.unused_pattern(edit self) -> Int {
-  used = @floors.filter_map(progress => progress.request?.pattern)
+  used = @floors.filter_map(progress => progress.drawn?.request.pattern)
   pick_unused(Set.of(used), max_pattern, edit @pattern_rng)
 }
 

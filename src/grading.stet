@@ -5,8 +5,8 @@ import ./inspection { inspect }
 import ./request { Shape }
 import ./solver { choices, tightest }
 
-// The most designs, whole or partial, that it may take to rule out a second solution. A hint
-// searches in the same way, so this keeps hints quick as well as drawing.
+// The most designs, whole or partial, that it may take to rule out a second solution. This keeps
+// drawing quick.
 const max_steps = 150
 
 // Whether the design passes, and is the only one that does on a good puzzle of this shape.

@@ -4,8 +4,8 @@ import ./design { Design }
 import ./floor { Bobbin }
 import ./inspection { Break, can_happen, is_reliable }
 import ./solver {
-  completes, finish, fits, is_choice, keeps, passing_tie_is_allowed, passing_tie_is_choice,
-  tightest,
+  completes, finish_knowing, fits, is_choice, is_only_if_known, keeps, passing_tie_is_allowed,
+  passing_tie_is_choice, tightest,
 }
 
 // `tie` is for an untied bobbin. `extend` has the whole combination for one that lacks a cord.
@@ -65,7 +65,10 @@ pub spec fn is_harmless(design: Design, bobbin: Bobbin, bells: Bells) -> Bool {
     }
 }
 
-pub fn hint(design: Design) -> Hint {
+// Given the floor's `only` solution, a hint takes no search, whatever the cords.
+pub fn hint(design: Design, only: Design? = none) -> Hint {
+  proved require is_only_if_known(only, design.floor)
+
   // The player is told to untie exactly when no passing design keeps all their cords.
   claim (result is :untie(_)) == not can_keep_all(design)
   claim if result is :untie(bobbin) { is_first_mistake(design, bobbin) }
@@ -97,8 +100,8 @@ pub fn hint(design: Design) -> Hint {
     passing_tie_is_allowed(passing, design, bobbin)
   }
 
-  if first_mistake(design) is some(bobbin) { return :untie(bobbin) }
-  if first_lack(design) is some((bobbin, bells)) { return :extend(bobbin, bells) }
+  if first_mistake(design, only) is some(bobbin) { return :untie(bobbin) }
+  if first_lack(design, only) is some((bobbin, bells)) { return :extend(bobbin, bells) }
 
   // The bobbin with the fewest choices is the one that the player could best have worked out.
   (bobbin, _) = tightest(design) else return :ready
@@ -106,14 +109,17 @@ pub fn hint(design: Design) -> Hint {
   // That bobbin is untied and its break would go unheard, so the design doesn't pass yet.
   prove can_happen(design, Break { bobbin, fault: :all_ring })
 
-  finished = finish(design, []) else panic("a design that lacks no cord can be finished")
+  finished =
+    finish_knowing(only, design, []) else panic("a design that lacks no cord can be finished")
   prove can_happen(finished, Break { bobbin, fault: :all_ring })
 
   :tie(bobbin, finished.ties[bobbin])
 }
 
 // The first bobbin whose cords can't be part of a passing design, along with those before it.
-fn first_mistake(design: Design) -> Bobbin? {
+fn first_mistake(design: Design, only: Design?) -> Bobbin? {
+  proved require is_only_if_known(only, design.floor)
+
   claim if result is some(bobbin) { is_first_mistake(design, bobbin) }
 
   // A design with no ties has no mistake, even on a floor that can't be solved.
@@ -132,14 +138,16 @@ fn first_mistake(design: Design) -> Bobbin? {
     }
 
     if tied.is_empty() { continue }
-    if finish(bare, design.ties[..bobbin + 1]) is none { return bobbin }
+    if finish_knowing(only, bare, design.ties[..bobbin + 1]) is none { return bobbin }
   }
 
   none
 }
 
 // In a design with no mistake, the first tied bobbin that needs more cords, and all of its bells.
-fn first_lack(design: Design) -> (Bobbin, Bells)? {
+fn first_lack(design: Design, only: Design?) -> (Bobbin, Bells)? {
+  proved require is_only_if_known(only, design.floor)
+
   claim if result is some((bobbin, bells)) {
     is_first_lack(design, bobbin, bells) and bells != design.ties[bobbin]
   }
@@ -150,7 +158,8 @@ fn first_lack(design: Design) -> (Bobbin, Bells)? {
 
   // `settled` has the ties that can stay as they are so far, as `example` shows.
   var settled = Design(design.floor)
-  var example = finish(settled, design.ties) else panic("a design with no mistake can be finished")
+  var example = finish_knowing(only, settled, design.ties)
+    else panic("a design with no mistake can be finished")
   for bobbin, tied in design.ties {
     invariant every other, its in settled.ties {
       its == if other < bobbin { design.ties[other] } else { no_bells }
@@ -174,7 +183,7 @@ fn first_lack(design: Design) -> (Bobbin, Bells)? {
         == leaves_first(passing, design, bobbin + 1)
     }
 
-    example = finish(settled, design.ties) else return (bobbin, example.ties[bobbin])
+    example = finish_knowing(only, settled, design.ties) else return (bobbin, example.ties[bobbin])
   }
 
   none

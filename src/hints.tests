@@ -1,8 +1,10 @@
 import random
+import ./drawing
 import ./floor { Floor }
-import ./helpers { bells_of, model_passes, tied_as }
+import ./helpers { all_shapes, bells_of, model_passes, tied_as }
 import ./mill
 import ./model { ModelFloor }
+import ./request { Request }
 import ./view
 
 test "a hint builds on the player's cords, and undoes them only at a dead end" {
@@ -60,16 +62,25 @@ fn agrees(solution: [Text], ties: [Text]) -> Bool {
 }
 
 // Gets a hint, and expects it to be one that the model allows.
-fn checked_hint(design: Design, solutions: [List<Text>]) -> Hint {
+fn checked_hint(design: Design, solutions: [List<Text>], only: Design? = none) -> Hint {
   modeled = ModelFloor { ..ModelFloor(design.floor), history: [design.ties.map(tied => "{tied}")] }
-  given = hint(design)
+  given = hint(design, only)
   expect modeled.hints(solutions).has(view.hint(given))
   given
 }
 
 test "on the mill's floors, each hint on the way from a rough start to a pass is the model's" {
   set_time_limit(120s)
-  floor = mill.floors[each(0..mill.floors.size)]
+  follow_checked_hints(mill.floors[each(0..mill.floors.size)], none)
+}
+
+test "on drawn floors, each hint on the way from a rough start to a pass is the model's" {
+  set_time_limit(120s)
+  drawn = drawing.draw(Request { shape: all_shapes()[7 * each(0..=24)], pattern: 2 })
+  follow_checked_hints(drawn.solution.floor, drawn.solution)
+}
+
+fn follow_checked_hints(floor: Floor, only: Design?) {
   solutions = ModelFloor(floor).solutions()
   var rng = random.new(1)
   for strays in 0..3 {
@@ -86,7 +97,7 @@ test "on the mill's floors, each hint on the way from a rough start to a pass is
     }
 
     for _ in 0..=2 * floor.bobbin_count() {
-      match checked_hint(design, solutions) {
+      match checked_hint(design, solutions, only) {
         :untie(bobbin) => design.tie(bobbin, no_bells)
         :extend(bobbin, bells) | :tie(bobbin, bells) => design.tie(bobbin, bells)
         :ready => break
@@ -109,7 +120,7 @@ test "hints and finishing agree with a list of all a small floor's solutions" (
   floor = small_floor(edit rng, may_stick)
   solutions = ModelFloor(floor).solutions()
   var design = Design(floor)
-  expect (finish(design, []) is none) == solutions.is_empty()
+  expect (solver.finish(design, []) is none) == solutions.is_empty()
   if solutions.is_empty() { return }
 
   for _ in 0..12 {
@@ -124,7 +135,7 @@ test "hints and finishing agree with a list of all a small floor's solutions" (
     if design.refusal(bobbin, wanted) is none { design.tie(bobbin, wanted) }
     ties = design.ties.map(tied => "{tied}")
     left = solutions.filter(solution => agrees(solution, ties))
-    match finish(design, []) {
+    match solver.finish(design, []) {
       some(finished) =>
         expect finished.floor == floor and left.has(finished.ties.map(tied => "{tied}"))
       none => expect left.is_empty()

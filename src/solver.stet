@@ -1,7 +1,7 @@
 // Finishes a design that the player has begun.
 import ./bells { Bell, Bells, no_bells }
 import ./design { Design }
-import ./floor { Bobbin }
+import ./floor { Bobbin, Floor }
 import ./inspection { Break, can_happen, inspect, is_reliable, sound_of }
 import ./ringing { Fault, explain, mix_up, ringing }
 
@@ -152,6 +152,39 @@ pub fn finish(design: Design, cords: [Bells]) -> Design? {
   }
 
   none
+}
+
+// The design passes, and no other does on its floor.
+pub spec fn is_only_solution(solution: Design) -> Bool {
+  is_reliable(solution) and every passing: Design {
+    if is_reliable(passing) and passing.floor == solution.floor { passing.ties == solution.ties }
+  }
+}
+
+pub spec fn is_only_if_known(only: Design?, floor: Floor) -> Bool {
+  if only is some(solution) { solution.floor == floor and is_only_solution(solution) }
+}
+
+// Does what `finish` does, but with no search if the floor is known to have `only` one solution.
+pub fn finish_knowing(only: Design?, design: Design, cords: [Bells]) -> Design? {
+  require cords.size <= design.ties.size
+  proved require is_only_if_known(only, design.floor)
+
+  claim if result is some(finished) { completes(finished, design) and keeps(finished, cords) }
+  claim if result is none {
+    every passing: Design { not (completes(passing, design) and keeps(passing, cords)) }
+  }
+
+  solution = only else return finish(design, cords)
+  for bobbin, tied in design.ties {
+    if not tied.is_empty() and tied != solution.ties[bobbin] { return none }
+  }
+
+  for bobbin, needed in cords {
+    if not needed.is_within(solution.ties[bobbin]) { return none }
+  }
+
+  solution
 }
 
 // Whatever a bobbin has in a passing design is among its choices on the way there.
