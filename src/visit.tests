@@ -1,10 +1,13 @@
 // Plays long random visits to the mill, and compares every reply with the model's. The referee
 // knows only what's typed and what's printed.
 import random
+import ./drawing
+import ./floor { Floor }
 import ./game { Game }
-import ./helpers { model_passes, model_sounds }
+import ./helpers { all_shapes, model_passes, model_sounds }
 import ./mill
 import ./model { ModelFloor, letters_of, model_break, model_rejection }
+import ./request { Request }
 import ./view
 
 const solutions: List<Text> = [
@@ -26,7 +29,26 @@ fn Alarm.words(self) -> Text {
   "The spindles hum... SNAP!\n\n    {peal}\n\nWhich bobbin was it? Type its number."
 }
 
-type Referee { game: Game, floors: List<ModelFloor>, level: Size = 0, alarm: Alarm? = none }
+// A floor that was asked for, and the solution that the model finds for it.
+data Asked { request: Request, floor: Floor, solution: Text }
+
+type Referee {
+  game: Game,
+  floors: List<ModelFloor>,
+  drawn: List<Asked> = [],  // floors 9 and up
+  level: Size = 0,
+  alarm: Alarm? = none,
+}
+
+fn Referee.plan(self) -> read Floor {
+  if @level < 8 { mill.floors[@level] } else { @drawn[@level - 8].floor }
+}
+
+fn Referee.solution(self) -> Text {
+  if @level < 8 { solutions[@level] } else { @drawn[@level - 8].solution }
+}
+
+fn Referee.is_mill_cleared(self) -> Bool { @floors[..8].all(floor => floor.is_cleared) }
 
 fn Referee.floor(self) -> read ModelFloor { @floors[@level] }
 
@@ -83,7 +105,7 @@ fn Referee.undo(edit self) {
 
 fn Referee.solve(edit self) {
   @clear()
-  for bobbin, tied in solutions[@level].words().list() { @tie("{bobbin + 1} {tied}", bobbin, tied) }
+  for bobbin, tied in @solution().words().list() { @tie("{bobbin + 1} {tied}", bobbin, tied) }
   @check()
   expect @alarm is not none
 }
@@ -99,7 +121,7 @@ fn Referee.check(edit self) {
 }
 
 fn Referee.shown(self) -> Text {
-  shown = "{view.heading(@level, mill.floors[@level])}\n\n{@floor().chart()}"
+  shown = "{view.heading(@level, @plan())}\n\n{@floor().chart()}"
   if @alarm is some(alarm) { "{shown}\n\n{alarm.words()}" } else { shown }
 }
 
@@ -107,6 +129,19 @@ fn Referee.go_to(edit self, level: Size) {
   if level != @level { @alarm = none }
   @level = level
   expect @game.respond("floor {level + 1}") == @shown()
+}
+
+fn Referee.draw(edit self, request: Request) {
+  level = 8 + (@drawn.find_where(asked => asked.request == request) else @drawn.size)
+  if level == @floors.size {
+    floor = drawing.draw(request).solution.floor
+    @floors.push(ModelFloor(floor))
+    @drawn.push(Asked { request, floor, solution: @floors[level].solutions()[0].join(" ") })
+  }
+
+  if level != @level { @alarm = none }
+  @level = level
+  expect @game.respond(request.line()) == @shown()
 }
 
 fn Referee.guess(edit self, bobbin: Size) {
@@ -127,12 +162,14 @@ fn Referee.guess(edit self, bobbin: Size) {
     return
   }
 
-  praise = "Yes, it was bobbin {answer}. {mill.floors[@level].name} is cleared!"
+  praise = "Yes, it was bobbin {answer}. {@plan().name} is cleared!"
   @floors[@level].is_cleared = true
-  if @floors.all(floor => floor.is_cleared) {
+  if @level >= 8 {
+    expect reply == "{praise}\n\n{view.offer_to_draw}"
+  } else if @is_mill_cleared() {
     expect reply == "{praise}\n\n{view.finale}\n\n{view.offer_to_draw}"
   } else {
-    while @floor().is_cleared { @level = (@level + 1) % @floors.size }
+    while @floor().is_cleared { @level = (@level + 1) % 8 }
     expect reply == "{praise}\n\n{@shown()}"
   }
 }
@@ -142,7 +179,8 @@ fn Referee.list_floors(edit self) {
   expect lines.size == @floors.size
   for level, line in lines {
     expect line.starts_with(">") == (level == @level)
-    expect line.contains("[x] {level + 1}") == @floors[level].is_cleared
+    number = "{level + 1}".pad_start(if @floors.size < 10 { 1 } else { 2 })
+    expect line.contains("[x] {number}") == @floors[level].is_cleared
   }
 }
 
@@ -160,7 +198,7 @@ fn Referee.ask_choices(edit self, bobbin: Size) {
 fn Referee.ask_hint(edit self) {
   reply = @game.respond("hint")
   ties = @floor().ties()
-  known = solutions[@level].words().list()
+  known = @solution().words().map(word => "{word}")
   words = reply.trim_suffix(".").words().list()
   match words {
     [.., "Untie", "bobbin", number] => {
@@ -190,7 +228,7 @@ fn Referee.play_one(edit self, edit rng: random.Rng) {
   bobbin = rng.below(@floor().reaches.size)
   near = letters_of(@floor().reaches[bobbin]).filter(_ => rng.below(3) > 0).join("")
   any_bells = letters_of("ABCDEFGH").filter(_ => rng.below(3) == 0).join("")
-  match rng.below(28) {
+  match rng.below(30) {
     0..=7 if not near.is_empty() => @tie("tie {bobbin + 1} {near}", bobbin, near)
     8 if not any_bells.is_empty() => @tie("tie {bobbin + 1} {any_bells}", bobbin, any_bells)
     9 if not any_bells.is_empty() => {
@@ -208,9 +246,23 @@ fn Referee.play_one(edit self, edit rng: random.Rng) {
     21 => @list_floors()
     22..=24 => @ask_choices(bobbin)
     25 => @ask_hint()
+    // There are only twenty of these, so that some are asked for twice.
+    26 | 27 => {
+      shapes = all_shapes().filter(shape => shape.bobbins == 8 and shape.bells > 4)
+      @draw(Request { shape: shapes[rng.below(shapes.size)], pattern: 1 + rng.below(2) })
+    }
     else => {
       // None of these changes anything, as the next `show` will tell.
-      idle: List<Text> = ["choices 0", "help", "guess 0", "guess 21", "floor 9", "tie"]
+      idle: List<Text> = [
+        "choices 0",
+        "help",
+        "guess 0",
+        "guess 21",
+        "floor {@floors.size + 1}",
+        "tie",
+        "draw 9",
+        "draw 9 9",
+      ]
       _ = @game.respond(idle[rng.below(idle.size)])
     }
   }
@@ -221,7 +273,7 @@ test "every reply in a whole visit is the model's" (seed: Int) {
   var rng = random.new(seed)
   var referee = Referee { game: Game(seed), floors: mill.floors.map(floor => ModelFloor(floor)) }
   var turn = 0
-  while not referee.floors.all(floor => floor.is_cleared) {
+  while not referee.is_mill_cleared() {
     turn += 1
     referee.play_one(edit rng)
     expect referee.game.respond("show") == referee.shown()
