@@ -1,0 +1,79 @@
+#!/usr/bin/env python3
+"""Draws floors of every size, kind and grade in the built game, and times them and their hints."""
+import hashlib
+import os
+import re
+import subprocess
+import time
+
+MOST_BOBBINS = {
+    "sound": {3: 7, 4: 15, 5: 20, 6: 20, 7: 20, 8: 20},
+    "rusty": {6: 10, 7: 14, 8: 20},
+}
+
+game = subprocess.Popen(
+    [os.environ["PROGRAM"]], stdin=subprocess.PIPE, stdout=subprocess.PIPE, text=True
+)
+
+
+def read_until(start):
+    """Returns the text up to and including the first line that begins with `start`."""
+    lines = []
+    while not lines or not lines[-1].strip().startswith(start):
+        lines.append(game.stdout.readline())
+        assert lines[-1], f"the game ended before {start!r}: {lines}"
+    return "".join(lines)
+
+
+def say(line, until="limit", seconds=1):
+    began = time.monotonic()
+    game.stdin.write(line + "\n")
+    game.stdin.flush()
+    reply = read_until(until)
+    assert time.monotonic() - began < seconds, f"{line!r} took too long"
+    return reply
+
+
+def chart(request):
+    return say(f"draw {request}").split("\n\n")[-1]
+
+
+def hint():
+    return re.search(r"Tie bobbin (\d+) to (\w+)", say("hint", "The overseer", seconds=0.5))
+
+
+read_until("limit")
+
+# Players share floors by their patterns, so a change to this digest breaks what they've shared.
+charts = [
+    chart(f"{bobbins} {bells} {kind} {grade} {pattern}")
+    for kind, row in MOST_BOBBINS.items()
+    for bells, most in row.items()
+    for bobbins in range(bells + 1, most + 1)
+    for grade in (["easy", "hard"] if bells >= 5 else ["easy"])
+    for pattern in [1, 2, 100, 4071, 999_999]
+]
+digest = hashlib.sha256("".join(charts).encode()).hexdigest()[:16]
+assert digest == "1a3f6ee6fe033784", digest
+
+# The fewest bobbins leave the least room to differ. slow/variety.py tries every size.
+for size in ["6 5", "7 5", "7 6", "8 7", "9 8", "7 6 rusty", "8 7 rusty", "9 8 rusty"]:
+    for grade in ["easy", "hard"]:
+        assert len({chart(f"{size} {grade} {pattern}") for pattern in range(1, 101)}) >= 90
+
+# These were the slowest to draw of patterns 1 to 1500. Each gets hints from no cords to all, and
+# then with a cord missing from one bobbin after another.
+for request in ["20 8 rusty hard 611", "20 5 hard 1287", "20 8 hard 1026"]:
+    chart(request)
+    steps = []
+    while step := hint():
+        say(f"tie {step[1]} {step[2]}")
+        steps.append(step)
+
+    assert len(steps) == 20
+    for step in steps:
+        say(f"untie {step[1]} {step[2][0]}")
+        assert hint()
+
+say("quit", "The mill falls quiet.")
+assert game.wait(10) == 0
