@@ -6,7 +6,7 @@ import random
 import ./bells { Bell, Bells, no_bells }
 import ./design { Design }
 import ./floor { Bobbin, Floor }
-import ./grading { has_no_rival, is_easy, suits }
+import ./grading { has_no_rival, is_as_asked, is_easy, suits }
 import ./request { Grade, Request, Shape, objection }
 import ./ringing { mix_up }
 import ./view
@@ -16,9 +16,12 @@ const max_decoys = 2
 
 // A drawn floor is kept as its one solution.
 pub type Drawn { pub readonly request: Request, pub readonly solution: Design }
+  claim is_as_asked(@solution, @request.shape)
 
 pub fn draw(request: Request) -> Drawn {
   require objection(request.shape, request.pattern) is none
+
+  claim result.request == request
 
   shape = request.shape
   stream = 1000 * shape.bobbins + 100 * shape.bells + 10 * Int(shape.kind) + Int(shape.grade)

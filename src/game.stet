@@ -21,6 +21,7 @@ type Progress {
   drawn: Drawn? = none,  // none for the mill's own floors
 }
   claim every undone in @earlier { undone.floor == @design.floor }
+  claim if @drawn is some(drawn) { drawn.solution.floor == @design.floor }
 
 // The mill's own floors count as easy.
 fn Progress.shape(self) -> Shape {

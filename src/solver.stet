@@ -48,14 +48,20 @@ pub fn fits(design: Design, bobbin: Bobbin, wanted: Bells) -> Bool {
   design.refusal(bobbin, wanted) is none
 }
 
+pub spec fn has_no_repeat(options: [Bells]) -> Bool {
+  every first in 0..options.size, second in 0..first { options[first] != options[second] }
+}
+
 // Every combination that fits the bobbin as the other cords stand, with the fewest bells first.
 pub fn choices(design: Design, bobbin: Bobbin) -> List<Bells> {
   require bobbin < design.ties.size
 
   claim every wanted: Bells { result.has(wanted) == is_choice(design, bobbin, wanted) }
+  claim has_no_repeat(result)
 
   var found = List<Bells>()
   for bits in 0..256 {
+    invariant has_no_repeat(found)
     invariant every tried: Bells {
       found.has(tried) == (tried.bits < bits and is_choice(design, bobbin, tried))
     }
@@ -69,6 +75,12 @@ pub fn choices(design: Design, bobbin: Bobbin) -> List<Bells> {
   found.sorted_by(wanted => wanted.rank())
 }
 
+pub spec fn has_two_choices(design: Design, bobbin: Bobbin) -> Bool {
+  any a: Bells, b: Bells {
+    a != b and is_choice(design, bobbin, a) and is_choice(design, bobbin, b)
+  }
+}
+
 // The untied bobbin that has the fewest choices, with those choices.
 pub fn tightest(design: Design) -> (Bobbin, List<Bells>)? {
   claim (result is none) == every tied in design.ties { not tied.is_empty() }
@@ -78,10 +90,27 @@ pub fn tightest(design: Design) -> (Bobbin, List<Bells>)? {
       and every wanted: Bells { options.has(wanted) == is_choice(design, bobbin, wanted) }
   }
 
+  // If it has more than one choice, then so has every untied bobbin.
+  claim if result is some((_, options)) and options.size > 1 {
+    every other, tied in design.ties {
+      if tied.is_empty() { has_two_choices(design, other) }
+    }
+  }
+
   var best: (Bobbin, List<Bells>)? = none
   for bobbin, tied in design.ties {
+    invariant if best is some((_, fewest)) and fewest.size > 1 {
+      every done in 0..bobbin {
+        if design.ties[done].is_empty() { has_two_choices(design, done) }
+      }
+    }
+
     if not tied.is_empty() { continue }
     options = choices(design, bobbin)
+    prove if options.size > 1 { has_two_choices(design, bobbin) } by {
+      prove options[1] != options[0] and options.has(options[0]) and options.has(options[1])
+    }
+
     if best is some((_, fewest)) and fewest.size <= options.size { continue }
     best = (bobbin, options)
   }
