@@ -22,6 +22,8 @@ type Progress {
 }
   claim every undone in @earlier { undone.floor == @design.floor }
   claim if @drawn is some(drawn) { drawn.solution.floor == @design.floor }
+  // Nothing but its request decides a drawn floor.
+  claim if @drawn is some(drawn) and drawing.draw(drawn.request) returns again { again == drawn }
 
 // The mill's own floors count as easy.
 fn Progress.shape(self) -> Shape {
@@ -114,6 +116,17 @@ spec fn is_about_cords(typed: Command) -> Bool {
 
 spec fn is_draw(typed: Command) -> Bool { typed is :draw(_, _) | :draw_another }
 
+// A refusal changes nothing. Otherwise the player is on a floor that was drawn from their request.
+spec fn draws_as_asked(before: Game, after: Game, shape: Shape, pattern: Int?) -> Bool {
+  if objection(shape, pattern) is none {
+    after.floors[after.level].drawn is some(drawn)
+      and drawn.request.shape == shape
+      and (pattern is none or pattern == drawn.request.pattern)
+  } else {
+    identical(after, before)
+  }
+}
+
 // The player stays on their floor, where the bobbin gets exactly these bells unless that's refused.
 spec fn ties_as_asked(before: Game, after: Game, bobbin: Int, wanted: Bells) -> Bool {
   design = before.design()
@@ -159,6 +172,10 @@ pub fn Game.respond(edit self, line: Str) -> Text {
 
   // Only `draw` adds a floor.
   claim @floors.size == old @floors.size or (said is some(it) and is_draw(it))
+  claim if said is some(:draw(shape, pattern)) { draws_as_asked(old self, self, shape, pattern) }
+  claim if said == :malformed_draw { identical(self, old self) }
+
+  claim @is_over == (old @is_over or said == :quit)
 
   typed = command.parse(line) else return view.not_understood
   @obey(typed) catch e { view.no_such(e.noun, e.number, e.count) }
@@ -171,6 +188,9 @@ fn Game.obey(edit self, typed: Command) -> Text {
   claim keeps_cords(old self, self, is_about_cords(typed))
   claim if typed is :tie(number, bells) { ties_as_asked(old self, self, number - 1, bells) }
   claim @floors.size == old @floors.size or is_draw(typed)
+  claim if typed is :draw(shape, pattern) { draws_as_asked(old self, self, shape, pattern) }
+  claim if typed is :malformed_draw { identical(self, old self) }
+  claim @is_over == (old @is_over or typed is :quit)
 
   match typed {
     :tie(number, bells) => @tie(@bobbin(number), bells)
@@ -230,6 +250,8 @@ fn Game.go_to(edit self, level: Size) -> Text {
 }
 
 fn Game.draw(edit self, shape: Shape, pattern: Int?) -> Text {
+  claim draws_as_asked(old self, self, shape, pattern)
+
   if objection(shape, pattern) is some(reason) { return view.objection(shape, reason) }
 
   request = Request { shape, pattern: pattern else @unused_pattern() }
