@@ -119,7 +119,6 @@ fn forced_ties(floor: Floor) -> Design {
 
   var design = Design(floor)
   while tightest(design) is some((bobbin, [only])) {
-    invariant design.floor == floor
     invariant every solution: Design {
       if solution.floor == floor and is_reliable(solution) { completes(solution, design) }
     }
@@ -205,12 +204,13 @@ pub proof fn forced_tie_stays_within(
   passing_tie_is_choice(solution, design, bobbin)
   passing_tie_is_choice(solution, stalled, bobbin)
   if stalled.ties[bobbin].is_empty() {
-    // More cords can only take choices away, so the tie would be forced in `stalled` as well.
+    // More cords can only take choices away.
     prove every bell: Bell { design.load(bell) <= stalled.load(bell) }
     prove every wanted: Bells {
       if is_choice(stalled, bobbin, wanted) { is_choice(design, bobbin, wanted) }
     }
 
+    // So the tie would be forced in `stalled` as well, where none is.
     prove is_forced(stalled, bobbin, bells)
   }
 }

@@ -61,7 +61,6 @@ pub fn choices(design: Design, bobbin: Bobbin) -> List<Bells> {
 
   var found = List<Bells>()
   for bits in 0..256 {
-    invariant has_no_repeat(found)
     invariant every tried: Bells {
       found.has(tried) == (tried.bits < bits and is_choice(design, bobbin, tried))
     }
@@ -99,12 +98,6 @@ pub fn tightest(design: Design) -> (Bobbin, List<Bells>)? {
 
   var best: (Bobbin, List<Bells>)? = none
   for bobbin, tied in design.ties {
-    invariant if best is some((_, fewest)) and fewest.size > 1 {
-      every done in 0..bobbin {
-        if design.ties[done].is_empty() { has_two_choices(design, done) }
-      }
-    }
-
     if not tied.is_empty() { continue }
     options = choices(design, bobbin)
     prove if options.size > 1 { has_two_choices(design, bobbin) } by {
