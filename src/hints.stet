@@ -211,12 +211,14 @@ pub spec fn hints_left(design: Design) -> Int {
 }
 
 // Following the hints can't go on forever, so it ends at `ready`, with a design that passes.
-pub proof fn hints_run_out(before: Design, after: Design) {
-  claim if hint(before) returns advice and follows(before, advice, after) {
+pub proof fn hints_run_out(before: Design, only: Design?, after: Design) {
+  require is_only_if_known(only, before.floor)
+
+  claim if hint(before, only) returns advice and follows(before, advice, after) {
     0 <= hints_left(after) < hints_left(before)
   }
 
-  if hint(before) returns advice and follows(before, advice, after) {
+  if hint(before, only) returns advice and follows(before, advice, after) {
     prove 0 <= after.ties.sum(tied => 255 - Int(tied.bits)) <= 255 * after.ties.size
     match advice {
       :untie(_) => { prove not can_keep_all(before) }
