@@ -37,6 +37,7 @@ None.
 - A hint changes nothing, and comes with no wait that a player would notice. The same cords always get the same hint.
 - Commands and bells may be in either case, and an empty line shows the floor again.
 - A drawn floor's one design uses every bell. With no cords tied, at least half of its bobbins have two or more choices.
+- On a drawn floor, the design fills every bell to its limit, and each bobbin reaches at most two bells more than it needs.
 - Drawn floors are numbered from 9. Asking for one that the visit already has is the same as going to it by `floor`.
 - With five bells or more, patterns 1 to 100 give at least 90 different charts.
 - A pattern that the game picks is one that no floor of this visit has, of any size, kind or grade. Only a visit that has used all 999999 gets one again. The picks and the staged breaks don't affect each other.

@@ -2,14 +2,14 @@
 
 A terminal puzzle. A mill has far more bobbins than alarm bells. Tie each bobbin to some of the bells in its reach, so that the ringing alone tells you which thread snapped. Bells carry only so many cords, and on the last four of the eight floors any one bell may stay silent.
 
-The game hunts for two breaks that could sound alike. Once there are none, it snaps a thread, and you clear the floor by naming the bobbin.
+The game hunts for two breaks that could sound alike. Once there are none, it snaps a thread, and you clear the floor by naming the bobbin. For practice, or once the eight are done, it draws fresh floors.
 
 ## Playing
 
     stet build
     tmp/main
 
-`tmp/main --seed 7` stages the same breaks each time. Nothing is saved, but every floor is open from the start.
+`tmp/main --seed 7` stages the same breaks and picks the same patterns each time. Nothing is saved, but every floor is open from the start.
 
 | Type | To |
 |-|-|
@@ -18,6 +18,7 @@ The game hunts for two breaks that could sound alike. Once there are none, it sn
 | `check` | have the design inspected, and a break staged if it passes |
 | `guess 3`, or `3` | name the bobbin that snapped |
 | `choices 3`, `hint` | see what a bobbin could have, or be told one step |
+| `draw 12 5`, `draw` | go to a fresh floor of that size, or to one like this floor |
 | `show`, `floors`, `floor 5`, `help`, `quit` | look and move around |
 
 After `floor 5`, `1 AB`, `2 CD`, `3 ABE` and `4 AF`, the chart looks like this. A letter is a cord, and a dot is a bell within reach.
@@ -39,6 +40,23 @@ Then `check` says:
       Bobbins 1 and 3 (ABE with E stuck) both ring AB.
       Bobbins 1 (AB with B stuck) and 4 (AF with F stuck) both ring A.
       No bell is tied to bobbins 5, 6 and 7.
+
+## Drawing a floor
+
+    draw BOBBINS BELLS [sound|rusty] [easy|hard] [PATTERN]
+
+This makes a floor on which exactly one design passes, and moves there. The defaults are `sound` and `easy`. Plain `draw` asks for a new pattern with the current floor's size, kind and grade, and the mill's own eight count as easy.
+
+- On a **rusty** floor, any one bell may stick.
+- You can finish an **easy** floor by always tying a bobbin for which `choices` lists just one combination. On a **hard** floor, which needs at least 5 bells, that ties at most half of the bobbins.
+- A **pattern** is a number from 1 to 999999, and the game picks one if you don't. The same size, kind, grade and pattern give the same floor in every visit, so you can share one. Each drawn floor shows the line that brings it.
+
+There are always more bobbins than bells. The most bobbins are:
+
+| Bells | 3 | 4 | 5 | 6 | 7 | 8 |
+|-|-|-|-|-|-|-|
+| sound | 7 | 15 | 20 | 20 | 20 | 20 |
+| rusty | | | | 10 | 14 | 20 |
 
 ## What's proved
 
@@ -70,17 +88,25 @@ The proofs start from a command that has been read, and stop at the flaws, ringi
 - A tie that a hint suggests is never refused, takes off no cord, and leaves a design that can be finished by only adding cords.
 - Following the hints can't go on forever, and a hint has nothing to add exactly when the design passes.
 
+**Drawn floors**
+- Exactly one design passes on a drawn floor, and it uses every bell. The floor is of the size, kind and grade that were asked for, in whatever order a player ties the bobbins that have one choice. This is checked on every draw: the game throws candidates away until one passes a check, and it's the check that's proved right.
+- A `draw` that gives a size is either refused, and changes nothing, or puts the player on a floor of that size, kind and grade, with the pattern if one was given. Nothing but those four decides the floor.
+- Only `draw` adds a floor, and a new floor isn't cleared. No command but `quit` ends the game.
+
 The claims share a few short definitions with the code: `Bells.has`, `Design.load`, `Design.has_room`, `Fault.is_possible`, `sound_of` and `Game.design`. A slip in one would change both, so the tests compare the game with a model that works on letters.
 
 ## What's only tested
 
 - Reading commands, and putting everything into words and charts. The printed rejection is compared with the model's on every design of three bobbins and four bells, and on random ones of twenty bobbins.
-- That `untie`, `choices` and `hint` act on the bobbin and the cords that the player means, and that a refusal names the right bobbins. Also `undo`, `clear`, moving between floors, when a break is called off and when the game ends. src/visit.tests plays random visits to their end, and checks the replies against the model.
+- That `untie`, `choices` and `hint` act on the bobbin and the cords that the player means, and that a refusal names the right bobbins. Also `undo`, `clear`, moving between floors, when a break is called off, the finale, and that the game ends with its input. src/visit.tests plays random visits to their end, and checks the replies against the model.
 - That a rejection lists no flaw twice, and no pair that shares only silence.
 - The order of the choices, which untied bobbin a hint picks, which combination it gives if several would do, and that it comes quickly.
 - That each of the eight floors can be solved, so that there's always a hint to give, and that its advice is true. Each sentence of advice is checked against the floor and a list of all its solutions.
+- That drawing finds a floor at all, and within a second, and that a hint there comes within half a second. test/drawing.py times some patterns of every size, kind and grade. A hint on a drawn floor looks at the one solution, and doesn't search.
+- That at least half of a drawn floor's bobbins start with two or more choices, which is also checked on every draw, and that patterns 1 to 100 give at least 90 charts. slow/variety.py tries that for every size, and is run by hand.
+- That a floor's line for playing it again reads back as the same request, and that the charts stay the same from one version to the next. Also which requests are refused, which pattern the game picks, what plain `draw` asks for, and that a floor isn't drawn twice in a visit.
 - That three staged breaks in four have a stuck bell, and that no bobbin or bell is favored. These are counted over thousands of breaks.
 
 ## What's checked at run time
 
-Indexes and arithmetic that the compiler can't show to be safe are checked as the game runs. So are two assumptions: that a floor has a solution for a hint to suggest a tie from, and that a staged bobbin has a bell to stick. If such a check failed, the game would stop.
+Indexes and arithmetic that the compiler can't show to be safe are checked as the game runs. So are three assumptions: that a floor has a solution for a hint to suggest a tie from, that a staged bobbin has a bell to stick, and that the ties that are tried in drawing a floor aren't refused. If such a check failed, the game would stop.

@@ -5,7 +5,7 @@ import ./game { Game }
 
 // Tie bobbins to bells so that the ringing tells you which thread snapped.
 data Options {
-  seed: Int?,  // stage the same breaks each time
+  seed: Int?,  // stage the same breaks and pick the same patterns each time
 }
 
 Options is cli.Cli { seed as "--seed N" }
