@@ -1,5 +1,5 @@
 // What's heard when a thread snaps, and what can be told from it.
-import ./bells { Bell, Bells, max_bells }
+import ./bells { Bell, Bells }
 
 // The state of the bells at a break. At most one is stuck.
 pub type Fault = all_ring | stuck(Bell)

@@ -1,5 +1,9 @@
 #!/usr/bin/env python3
-"""Draws floors of every size, kind and grade in the built game, and times them and their hints."""
+"""Draws floors of every size, kind and grade in the built game, and times them and their hints.
+
+The time limits are for an optimized build, which `stet test --thorough --scripts` makes. Without
+--thorough the game is some eight times slower, and the slowest draw is close to its limit.
+"""
 import hashlib
 import os
 import re
