@@ -1,7 +1,7 @@
 # Notes
 
 ## Open questions about the spec
-None.
+- **What should `fill` do when its ties don't all fit on a bell?** It's meant to tie each bobbin that has just one choice, but that can break rule 4. On floor 1, after `1 B` and `3 C`, bobbins 4 and 5 can each have only BC, and bell C has room for one more cord. For now the limit wins. `fill` goes in bobbin order, and passes over a bobbin whose combination no longer has room, so here it says "Tied 4 to BC." The reply keeps its form, and doesn't mention bobbin 5. Should it say so, or tie neither?
 
 ## Rules that must always hold
 1. My design passes only if no two different breaks can ring alike, whichever bell sticks, and no break can go unheard.
@@ -17,6 +17,9 @@ None.
 11. Every drawn floor has exactly one design that passes, and is of the size, kind and grade that I asked for.
 12. The line that a floor gives for playing it again always brings me that same floor.
 13. Every request that isn't refused gets its floor within a second, and a hint there comes within half a second, whatever my cords.
+14. `fill` never changes a bobbin that's already tied, and gives a bobbin only the one combination that `choices` listed for it.
+15. The reply to `fill` names exactly the ties that it made.
+16. One `undo` takes back the whole of a `fill`, and nothing more.
 
 ## Other rules that a player would notice
 - A break that can ring nothing is rejected. Where a bell may stick, every bobbin therefore needs at least two bells.
@@ -35,6 +38,8 @@ None.
 - Otherwise, if some passing designs keep all the player's cords, a hint adds cords. It names the first tied bobbin that none of them leaves exactly as it is along with the tied bobbins before it. It gives that bobbin's whole combination, from one of them that leaves those earlier bobbins as they are.
 - Otherwise a hint says to untie the first bobbin whose cords no passing design keeps along with the cords of those before it.
 - A hint changes nothing, and comes with no wait that a player would notice. The same cords always get the same hint.
+- `fill` makes one round of ties, from the choices as they stood when it was typed. It doesn't ask whether the design can still pass, and two of its ties that ring alike are left for `check`.
+- A `fill` that finds nothing to tie changes nothing. It adds no step to undo, and leaves a staged break waiting.
 - Commands and bells may be in either case, and an empty line shows the floor again.
 - A drawn floor's one design uses every bell. With no cords tied, at least half of its bobbins have two or more choices.
 - On a drawn floor, the design fills every bell to its limit, and each bobbin reaches at most two bells more than it needs.
