@@ -100,6 +100,28 @@ pub fn ModelFloor.forced_ties(self) -> List<Text> {
   ties
 }
 
+pub fn ModelFloor.with_tie(self, bobbin: Size, wanted: Str) -> ModelFloor {
+  var ties = @ties()
+  ties[bobbin] = wanted
+  ModelFloor { ..self, history: [ties] }
+}
+
+// The ties of a player who asks for every untied bobbin's choices, and only then types a tie for
+// each that had just one. A bell that has filled up refuses a tie, as it always does.
+pub fn ModelFloor.filled(self) -> List<Text> {
+  var noted = List<(Size, Text)>()
+  for bobbin, tied in @ties() {
+    if tied.is_empty() and @choices(bobbin) is [only] { noted.push((bobbin, only)) }
+  }
+
+  var now = copy self
+  for (bobbin, wanted) in noted {
+    if now.refusal(bobbin, wanted) is none { now = now.with_tie(bobbin, wanted) }
+  }
+
+  now.ties()
+}
+
 // Every passing design for the floor.
 pub fn ModelFloor.solutions(self) -> List<List<Text>> {
   @solutions_among(@reaches.map(reach => combinations_of(reach)), [])

@@ -1,0 +1,49 @@
+import ./floor { Floor }
+import ./helpers { tied_as }
+import ./model { ModelFloor, combinations_of }
+
+// The ties after a fill, written as `tied_as` reads them.
+fn after_fill(floor: Floor, ties: Str) -> Text {
+  (filled, _) = fill(tied_as(floor, ties))
+  filled.ties.map(tied => if tied.is_empty() { "-" } else { "{tied}" }).join(" ")
+}
+
+test "a bobbin that comes down to one choice waits for the next round" {
+  floor = Floor("Test", "", false, [1, 1], "A AB")
+  expect after_fill(floor, "- -") == "A -"
+  expect after_fill(floor, "A -") == "A B"
+}
+
+test "a tied bobbin stays as it is, even if its one choice is another combination" {
+  expect after_fill(Floor("Test", "", true, [1, 1], "AB"), "A") == "A"
+}
+
+test "ties that ring alike are both made" {
+  expect after_fill(Floor("Test", "", false, [2], "A A"), "- -") == "A A"
+}
+
+test "the last place on a bell goes to the first bobbin, and the round goes on" {
+  floor = Floor("Test", "", true, [1, 1, 1, 1], "AB BC CD")
+  expect after_fill(floor, "- - -") == "AB - CD"
+  expect after_fill(floor, "AB - CD") == "AB - CD"
+}
+
+test "a fill is the model's, for every design on a crowded floor" {
+  floor = Floor("Test", "", each(false, true), [2, each(1, 2), 2], "AB BC ABC B BC")
+  var designs: List<ModelFloor> = [ModelFloor(floor)]
+  for bobbin, reach in floor.reaches {
+    designs = designs.flat_map(
+      model => combinations_of("{reach}")
+        .filter(wanted => model.refusal(bobbin, wanted) is none)
+        .map(wanted => model.with_tie(bobbin, wanted))
+    )
+  }
+
+  for model in designs {
+    written = model.ties().map(tied => if tied.is_empty() { "-" } else { tied[..] }).join(" ")
+    (filled, newly_tied) = fill(tied_as(floor, written))
+    expected = model.filled()
+    expect filled.ties.map(tied => "{tied}") == expected
+    expect newly_tied == [0, 1, 2, 3, 4].filter(it => expected[it] != model.ties()[it])
+  }
+}
