@@ -6,6 +6,7 @@ import ./request { Grade, Kind, Shape }
 pub type Command =
   | tie(Int, Bells)
   | untie(Int, Bells?)
+  | fill
   | undo
   | clear
   | check
@@ -57,6 +58,7 @@ pub fn parse(line: Str) -> Command? {
   words = lowered.words().list()
   match words {
     [] | ["show"] => :show
+    ["fill"] => :fill
     ["undo"] => :undo
     ["clear"] => :clear
     ["check"] => :check
@@ -80,4 +82,6 @@ expect parse(each("tie 3 AC", " TIE  3 c a ", "3 ac")) == :tie(3, Bells { bits: 
 expect parse(each("guess 3", "3")) == :guess(3)
 expect parse("untie 3") == :untie(3, none)
 expect parse("untie 3 b") == :untie(3, Bells { bits: 0b10 })
+expect parse(each("fill", " FILL ")) == :fill
+expect parse(each("fill 3", "fill A", "fill fill")) is none
 expect parse(each("tie", "tie 3", "tie A 3", "3 AZ", "floor up", "quit now")) is none

@@ -5,6 +5,7 @@ import ./command { Command }
 import ./design { Design, Refusal }
 import ./drawing { Drawn }
 import ./drill { Drill, stage }
+import ./filling
 import ./floor { Bobbin }
 import ./hints
 import ./inspection { inspect, is_reliable }
@@ -111,7 +112,7 @@ spec fn keeps_cords(before: Game, after: Game, may_retie: Bool) -> Bool {
 }
 
 spec fn is_about_cords(typed: Command) -> Bool {
-  typed is :tie(_, _) | :untie(_, _) | :undo | :clear
+  typed is :tie(_, _) | :untie(_, _) | :fill | :undo | :clear
 }
 
 spec fn is_draw(typed: Command) -> Bool { typed is :draw(_, _) | :draw_another }
@@ -199,6 +200,7 @@ fn Game.obey(edit self, typed: Command) -> Text {
       tied = @design().ties[bobbin]
       @tie(bobbin, tied.without(bells else tied))
     }
+    :fill => @fill()
     :undo => @undo()
     :clear => @change(Design(@design().floor))
     :check => @check()
@@ -285,6 +287,13 @@ fn Game.tie(edit self, bobbin: Bobbin, wanted: Bells) -> Text {
   var changed = copy @design()
   changed.tie(bobbin, wanted) catch reason { return view.refusal(@design(), bobbin, reason) }
   @change(changed)
+}
+
+fn Game.fill(edit self) -> Text {
+  (filled, newly_tied) = filling.fill(@design())
+  if newly_tied.is_empty() { return view.nothing_to_fill }
+
+  "{view.ties_made(filled, newly_tied)}\n\n{@change(filled)}"
 }
 
 fn Game.change(edit self, take changed: Design) -> Text {

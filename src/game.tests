@@ -250,6 +250,73 @@ test "each floor has its own undo, which calls off a staged break" {
   expect reply_to("{first_floor_solved}; check; {each("undo", "clear")}; 1") == view.no_drill
 }
 
+const none_to_fill = "No untied bobbin has just one choice."
+
+test "each fill ties one round, and each undo takes one back" {
+  first = reply_to("floor 4; 1 A; 7 C; 16 D; 18 E")
+  second = reply_to("floor 4; 1 A; 7 C; 16 D; 18 E; 3 AC; 12 CD; 17 CE")
+  var game = Game(1)
+  bare = chart_in(game.play("floor 4"))
+  expect game.play("fill") == "Tied 1 to A, 7 to C, 16 to D and 18 to E.\n\n{first}"
+  expect game.play("fill") == "Tied 3 to AC, 12 to CD and 17 to CE.\n\n{second}"
+  expect game.play("fill") == none_to_fill
+  expect game.play("undo") == first
+  expect game.play("undo") == bare
+  expect game.play("undo") == view.nothing_to_undo
+}
+
+test "undoing a fill leaves the player's own ties" {
+  var game = Game(1)
+  own = game.play("floor 3; 1 A")
+  expect game.play("fill") == "Tied 10 to D.\n\n{reply_to("floor 3; 1 A; 10 D")}"
+  expect game.play("FILL") == "Tied 5 to AD.\n\n{reply_to("floor 3; 1 A; 10 D; 5 AD")}"
+  expect game.play("undo; undo") == own
+}
+
+test "fill allows for a bell that may stick" {
+  expect reply_to("floor 5; fill").starts_with("Tied 1 to AB and 7 to EF.\n\n")
+  expect reply_to("floor 5; fill; fill").starts_with("Tied 4 to ADF and 5 to BCF.\n\n")
+}
+
+test "fill leaves two bobbins that ring alike for check" {
+  var game = Game(1)
+  expect game.play("floor 2; 2 A; 6 C; fill").starts_with("Tied 4 to AC and 7 to AC.\n\n")
+  expect game.play("check").starts_with("The design is rejected.\n  Bobbins 4 and 7 both ring AC.")
+}
+
+test "a fill that ties nothing adds no step to undo, and leaves the break waiting" {
+  var game = Game(1)
+  expect game.play("fill") == none_to_fill
+  expect game.play("undo") == "There's nothing to undo on this floor."
+
+  answer = game.culprit(game.play("{first_floor_solved}; check"))
+  expect game.play("fill") == none_to_fill
+  expect game.play("fill 3") == `I didn't follow that. Try "tie 1 AB", or "help".`
+  expect game.play("{answer}").contains("The Winding Shed is cleared!")
+}
+
+test "fills finish an easy drawn floor" {
+  var game = Game(1)
+  expect game.play("draw 12 5 4071; fill").starts_with("Tied 4 to B, 9 to E and 12 to D.\n\n")
+  for _ in 2..=6 { expect game.play("fill").starts_with("Tied ") }
+  expect game.play("fill").starts_with("Tied 1 to AD.\n\n")
+  expect game.play("check").starts_with(view.passed)
+}
+
+test "fill doesn't overload a bell, and names only the ties that it made" {
+  var game = Game(1)
+  own = game.play("1 B; 3 C")
+  expect game.play("choices 4") == "Bobbin 4 could have: BC"
+  expect game.play("choices 5") == "Bobbin 5 could have: BC"
+  expect game.play("fill") == "Tied 4 to BC.\n\n{reply_to("1 B; 3 C; 4 BC")}"
+  expect game.play("choices 5").starts_with("Nothing fits bobbin 5.")
+  expect game.play("undo") == own
+}
+
+test "the help explains fill" {
+  expect reply_to("help").contains("\nfill        Tie each untied bobbin that has just one choice")
+}
+
 // Every command, with small numbers so that they often name a real bobbin or floor.
 type Number = Int where 0 <= it <= 9
 
@@ -260,6 +327,7 @@ type Move =
   | guess(Number)
   | choices(Number)
   | follow_hint
+  | fill
   | undo
   | clear
   | check
@@ -276,6 +344,7 @@ fn Game.line_for(self, move: Move) -> Text {
       :extend(bobbin, bells) | :tie(bobbin, bells) => "tie {bobbin + 1} {bells}"
       :ready => "check"
     }
+    :fill => "fill"
     :undo => "undo"
     :clear => "clear"
     :check => "check"

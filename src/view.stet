@@ -21,6 +21,7 @@ pub const welcome = """
 pub const help = """
   tie 3 AB    Tie bobbin 3 to bells A and B, and no others. "3 AB" will do.
   untie 3     Take off bobbin 3's cords. "untie 3 B" takes off just one.
+  fill        Tie each untied bobbin that has just one choice, as things stand.
   clear       Take off every cord on this floor.
   undo        Take back the last change on this floor.
   check       Hunt for two breaks that could sound alike.
@@ -35,6 +36,9 @@ pub const help = """
 
   In the chart, a letter is a cord, a dot is a bell within reach, and a gap is a
   bell that's too far away.
+
+  Each "fill" is one round, which one "undo" takes back. It looks no deeper than
+  "choices". It goes in bobbin order, and skips a tie that no longer has room.
 
   The full form is "draw BOBBINS BELLS [sound|rusty] [easy|hard] [PATTERN]". The
   defaults are sound and easy. On a rusty floor, any one bell may stick. A hard
@@ -216,6 +220,12 @@ pub fn choices(bobbin: Bobbin, options: [Bells]) -> Text {
   }
 
   "Bobbin {bobbin + 1} could have: {options.map(bells => "{bells}").join(" ")}"
+}
+
+pub const nothing_to_fill = "No untied bobbin has just one choice."
+
+pub fn ties_made(design: Design, bobbins: [Bobbin]) -> Text {
+  "Tied {listed(bobbins.map(bobbin => "{bobbin + 1} to {design.ties[bobbin]}"))}."
 }
 
 pub fn hint(advice: Hint) -> Text {
