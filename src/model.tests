@@ -197,7 +197,11 @@ pub fn letters_of(bells: Str) -> List<Text> { bells.char_list().map(bell => "{be
 
 // Names things as in "bell A" or "bobbins 1, 2 and 3".
 fn model_names(noun: Str, names: [Text]) -> Text {
-  var text = if names.size == 1 { "{noun} " } else { "{noun}s " }
+  (if names.size == 1 { "{noun} " } else { "{noun}s " }) + model_list(names)
+}
+
+pub fn model_list(names: [Text]) -> Text {
+  var text = ""
   for at, name in names {
     if at > 0 {
       text.add(if at == names.size - 1 { " and " } else { ", " })

@@ -6,7 +6,7 @@ import ./floor { Floor }
 import ./game { Game }
 import ./helpers { all_shapes, model_passes, model_sounds }
 import ./mill
-import ./model { ModelFloor, letters_of, model_break, model_rejection }
+import ./model { ModelFloor, letters_of, model_break, model_list, model_rejection }
 import ./request { Request }
 import ./view
 
@@ -89,6 +89,22 @@ fn Referee.tie(edit self, line: Str, bobbin: Size, wanted: Str) {
     var ties = @floor().ties()
     ties[bobbin] = wanted
     @expect_ties(line, ties)
+  }
+}
+
+fn Referee.fill(edit self) {
+  reply = @game.respond("fill")
+  ties = @floor().filled()
+  var made = List<Text>()
+  for bobbin, tied in @floor().ties() {
+    if ties[bobbin] != tied { made.push("{bobbin + 1} to {ties[bobbin]}") }
+  }
+
+  if made.is_empty() {
+    expect reply == view.nothing_to_fill
+  } else {
+    @floors[@level].history.push(ties)
+    expect reply == "Tied {model_list(made)}.\n\n{@floor().chart()}"
   }
 }
 
@@ -228,7 +244,7 @@ fn Referee.play_one(edit self, edit rng: random.Rng) {
   bobbin = rng.below(@floor().reaches.size)
   near = letters_of(@floor().reaches[bobbin]).filter(_ => rng.below(3) > 0).join("")
   any_bells = letters_of("ABCDEFGH").filter(_ => rng.below(3) == 0).join("")
-  match rng.below(30) {
+  match rng.below(34) {
     0..=7 if not near.is_empty() => @tie("tie {bobbin + 1} {near}", bobbin, near)
     8 if not any_bells.is_empty() => @tie("tie {bobbin + 1} {any_bells}", bobbin, any_bells)
     9 if not any_bells.is_empty() => {
@@ -251,6 +267,7 @@ fn Referee.play_one(edit self, edit rng: random.Rng) {
       shapes = all_shapes().filter(shape => shape.bobbins == 8 and shape.bells > 4)
       @draw(Request { shape: shapes[rng.below(shapes.size)], pattern: 1 + rng.below(2) })
     }
+    28..=31 => @fill()
     else => {
       // None of these changes anything, as the next `show` will tell.
       idle: List<Text> = [
@@ -260,6 +277,7 @@ fn Referee.play_one(edit self, edit rng: random.Rng) {
         "guess 21",
         "floor {@floors.size + 1}",
         "tie",
+        "fill 1",
         "draw 9",
         "draw 9 9",
       ]

@@ -79,5 +79,17 @@ for request in ["20 8 rusty hard 611", "20 5 hard 1287", "20 8 hard 1026"]:
         say(f"untie {step[1]} {step[2][0]}")
         assert hint()
 
+# An easy floor is one that fills alone can finish, however large it is.
+for request in ["20 5 7", "20 8 7", "20 8 rusty 7"]:
+    chart(request)
+    tied = []
+    while len(tied) < 20:
+        made = re.findall(r"(\d+) to [A-H]+", say("fill", ("limit", "No untied")))
+        assert made, f"fill stalled on {request}"
+        tied += made
+
+    assert sorted(map(int, tied)) == list(range(1, 21))
+    assert "The design passes" in say("check", ("Which bobbin", "The design is rejected"))
+
 say("quit", "The mill falls quiet.")
 assert game.wait(10) == 0
