@@ -5,10 +5,10 @@ import ./command { Command }
 import ./design { Design, Refusal }
 import ./drawing { Drawn }
 import ./drill { Drill, stage }
-import ./filling
+import ./filling { has_forced_tie, is_one_round, lists_changes }
 import ./floor { Bobbin }
 import ./hints
-import ./inspection { inspect, is_reliable }
+import ./inspection { Break, can_happen, inspect, is_reliable }
 import ./mill
 import ./request { Request, Shape, max_pattern, objection }
 import ./solver
@@ -138,6 +138,36 @@ spec fn ties_as_asked(before: Game, after: Game, bobbin: Int, wanted: Bells) -> 
   }
 }
 
+// If any tie is forced, one round of them is made, as a single step to undo, and the reply is made
+// from the bobbins that changed. Otherwise nothing changes.
+spec fn answers_fill(before: Game, after: Game, reply: Str) -> Bool {
+  design = before.design()
+  if has_forced_tie(design) {
+    after.level == before.level
+      and after.design() != design
+      and is_one_round(design, after.design())
+      and after.history() == before.history() + [design]
+      and any named: List<Bobbin> {
+        lists_changes(named, design, after.design())
+          and reply == "{view.ties_made(after.design(), named)}\n\n{view.chart(after.design())}"
+      }
+  } else {
+    identical(after, before) and reply == view.nothing_to_fill
+  }
+}
+
+// The latest step on the player's floor is taken back, if there is one, and no other.
+spec fn undoes_one_step(before: Game, after: Game) -> Bool {
+  after.level == before.level
+    and if before.history().is_empty() {
+      after.design() == before.design() and after.history().is_empty()
+    } else {
+      after.history() + [after.design()] == before.history()
+    }
+}
+
+spec fn Game.history(self) -> [Design] { @floors[@level].earlier }
+
 // A design that passes gets its break, which is the one that was waiting if there was one. Any
 // other design gets a rejection with all of its flaws.
 spec fn answers_check(before: Game, after: Game, reply: Str) -> Bool {
@@ -170,6 +200,8 @@ pub fn Game.respond(edit self, line: Str) -> Text {
   // The player's work is never lost to a command that isn't about it, or on a floor they're not on.
   claim keeps_cords(old self, self, said is some(it) and is_about_cords(it))
   claim if said is some(:tie(number, bells)) { ties_as_asked(old self, self, number - 1, bells) }
+  claim if said == :fill { answers_fill(old self, self, result) }
+  claim if said == :undo { undoes_one_step(old self, self) }
 
   // Only `draw` adds a floor.
   claim @floors.size == old @floors.size or (said is some(it) and is_draw(it))
@@ -188,6 +220,8 @@ fn Game.obey(edit self, typed: Command) -> Text {
   claim if typed is :check { succeeds and answers_check(old self, self, result) }
   claim keeps_cords(old self, self, is_about_cords(typed))
   claim if typed is :tie(number, bells) { ties_as_asked(old self, self, number - 1, bells) }
+  claim if typed is :fill { succeeds and answers_fill(old self, self, result) }
+  claim if typed is :undo { undoes_one_step(old self, self) }
   claim @floors.size == old @floors.size or is_draw(typed)
   claim if typed is :draw(shape, pattern) { draws_as_asked(old self, self, shape, pattern) }
   claim if typed is :malformed_draw { identical(self, old self) }
@@ -290,14 +324,27 @@ fn Game.tie(edit self, bobbin: Bobbin, wanted: Bells) -> Text {
 }
 
 fn Game.fill(edit self) -> Text {
+  claim answers_fill(old self, self, result)
+
   (filled, newly_tied) = filling.fill(@design())
   if newly_tied.is_empty() { return view.nothing_to_fill }
+
+  prove newly_tied.has(newly_tied[0])
+  prove filled != @design()
+
+  // A bobbin is untied, so no break is waiting, and `change` has none to call off.
+  prove can_happen(@design(), Break { bobbin: newly_tied[0], fault: :all_ring })
+  prove @drill is none
 
   "{view.ties_made(filled, newly_tied)}\n\n{@change(filled)}"
 }
 
 fn Game.change(edit self, take changed: Design) -> Text {
   proved require changed.floor == @design().floor
+
+  claim @level == old @level and @design() == old changed
+  claim if old (changed != @design()) { @history() == old @history() + [old @design()] }
+  claim if old @drill is none { result == view.chart(@design()) }
 
   if changed == @design() { return view.chart(changed) }
 
@@ -306,6 +353,8 @@ fn Game.change(edit self, take changed: Design) -> Text {
 }
 
 fn Game.undo(edit self) -> Text {
+  claim undoes_one_step(old self, self)
+
   previous = @floors[@level].earlier.pop() else return view.nothing_to_undo
   @adopt(previous)
 }
