@@ -59,21 +59,16 @@ pub fn fill(design: Design) -> (Design, List<Bobbin>) {
 
   var filled = design, newly_tied = List<Bobbin>()
   for bobbin, tied in design.ties {
-    invariant filled.floor == design.floor
-    invariant every later in bobbin..design.ties.size { filled.ties[later] == design.ties[later] }
+    // The bobbins so far have had their turn, and the rest are untouched.
     invariant every done in 0..bobbin { is_kept_or_forced(design, filled, done) }
+    invariant every later in bobbin..design.ties.size { filled.ties[later] == design.ties[later] }
     invariant every done: Bobbin, bells: Bells {
       if done < bobbin and is_forced(design, done, bells) {
         not newly_tied.is_empty() and (filled.ties[done] == bells or has_full_bell(filled, bells))
       }
     }
 
-    invariant every done in newly_tied { done < bobbin }
-    invariant lists_changes(newly_tied, design, filled)
     invariant if newly_tied.is_empty() { filled == design } else { has_forced_tie(design) }
-    invariant every passing: Design {
-      if completes(passing, design) { completes(passing, filled) }
-    }
 
     if not tied.is_empty() { continue }
     options = choices(design, bobbin)

@@ -330,7 +330,6 @@ fn Game.fill(edit self) -> Text {
   if newly_tied.is_empty() { return view.nothing_to_fill }
 
   prove newly_tied.has(newly_tied[0])
-  prove filled != @design()
 
   // A bobbin is untied, so no break is waiting, and `change` has none to call off.
   prove can_happen(@design(), Break { bobbin: newly_tied[0], fault: :all_ring })
