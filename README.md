@@ -14,6 +14,7 @@ The game hunts for two breaks that could sound alike. Once there are none, it sn
 | Type | To |
 |-|-|
 | `tie 3 AB`, or `3 AB` | tie bobbin 3 to bells A and B, and no others |
+| `fill` | tie each untied bobbin that has just one choice |
 | `untie 3`, `untie 3 B`, `clear`, `undo` | take cords off, or take a change back |
 | `check` | have the design inspected, and a break staged if it passes |
 | `guess 3`, or `3` | name the bobbin that snapped |
@@ -41,6 +42,16 @@ Then `check` says:
       Bobbins 1 (AB with B stuck) and 4 (AF with F stuck) both ring A.
       No bell is tied to bobbins 5, 6 and 7.
 
+## Tying the obvious ones
+
+`fill` ties each untied bobbin for which `choices` lists just one combination at that moment. On floor 4 it says this, and then shows the chart:
+
+    Tied 1 to A, 7 to C, 16 to D and 18 to E.
+
+That's one round, which one `undo` takes back. A bobbin that comes down to one choice because of those ties waits for the next `fill`. It doesn't ask whether the design can still pass, and leaves two bobbins that ring alike for `check`. If no untied bobbin has just one choice, it says so and changes nothing.
+
+A bell's limit still holds. The ties are made in bobbin order, and if they use up a bell's room, a later bobbin that needed that bell stays untied and isn't named in the reply.
+
 ## Drawing a floor
 
     draw BOBBINS BELLS [sound|rusty] [easy|hard] [PATTERN]
@@ -60,7 +71,7 @@ There are always more bobbins than bells. The most bobbins are:
 
 ## What's proved
 
-The proofs start from a command that has been read, and stop at the flaws, ringings, choices and hints that are handed over to be put into words. They speak of calls that return.
+The proofs start from a command that has been read, and stop at the flaws, ringings, choices, ties and hints that are handed over to be put into words. They speak of calls that return.
 
 **Passing and rejection**
 - The inspection finds no flaw exactly when every break rings something and no two bobbins' breaks can ring alike, whichever bell sticks in each.
@@ -71,7 +82,14 @@ The proofs start from a command that has been read, and stop at the flaws, ringi
 **Cords**
 - No bell ever carries more cords than its limit, and no cord goes to a bell that's out of reach. No command changes a floor's limits, its reaches or whether its bells may stick.
 - A tie is refused exactly when a bell is out of reach or has no room. The refusal has exactly the bells that are out of reach, or if there are none, those that are full. A refused tie changes nothing, and any other gives the bobbin that the player named exactly those bells, and changes no other cords.
-- Only `tie`, `untie`, `undo` and `clear` change any cords, and only on the floor that the player is on.
+- Only `tie`, `untie`, `fill`, `undo` and `clear` change any cords, and only on the floor that the player is on.
+
+**Filling**
+- `fill` never changes a tied bobbin. It gives an untied one only the combination that was its one choice when `fill` was typed.
+- It ties every bobbin that had just one choice, unless a bell of that choice ends up at its limit. If there's any such bobbin, it ties at least one. If there's none, it says so and changes nothing at all.
+- Its reply is made from exactly the bobbins that it tied, in order, and the new cords.
+- A `fill` that ties anything adds one step to undo, which holds the cords as they were. `undo` takes back the latest step, and no other.
+- Every passing design that left the player's tied bobbins as they were still does so after a `fill`.
 
 **Breaks and guesses**
 - A break is staged only on a design that passes, and it's always about the current floor's cords. A bell that's staged as stuck is one of the bobbin's own, and stays silent.
@@ -98,7 +116,8 @@ The claims share a few short definitions with the code: `Bells.has`, `Design.loa
 ## What's only tested
 
 - Reading commands, and putting everything into words and charts. The printed rejection is compared with the model's on every design of three bobbins and four bells, and on random ones of twenty bobbins.
-- That `untie`, `choices` and `hint` act on the bobbin and the cords that the player means, and that a refusal names the right bobbins. Also `undo`, `clear`, moving between floors, when a break is called off, the finale, and that the game ends with its input. src/visit.tests plays random visits to their end, and checks the replies against the model.
+- That `untie`, `choices` and `hint` act on the bobbin and the cords that the player means, and that a refusal names the right bobbins. Also which other commands add a step to undo, `clear`, moving between floors, when a break is called off, the finale, and that the game ends with its input. src/visit.tests plays random visits to their end, and checks the replies against the model.
+- That the last place on a bell goes to the first bobbin of a `fill` that needs it. The ties are compared with the model's for every design on a few small, crowded floors, and in the random visits.
 - That a rejection lists no flaw twice, and no pair that shares only silence.
 - The order of the choices, which untied bobbin a hint picks, which combination it gives if several would do, and that it comes quickly.
 - That each of the eight floors can be solved, so that there's always a hint to give, and that its advice is true. Each sentence of advice is checked against the floor and a list of all its solutions.
