@@ -71,7 +71,7 @@ There are always more bobbins than bells. The most bobbins are:
 
 ## What's proved
 
-The proofs start from a command that has been read, and stop at the flaws, ringings, choices, ties and hints that are handed over to be put into words. They speak of calls that return.
+The proofs cover what the game decides. Reading what you type, and putting each decision into words and charts, are only tested. These rules hold whenever the game answers, but it isn't proved that it always does.
 
 **Passing and rejection**
 - The inspection finds no flaw exactly when every break rings something and no two bobbins' breaks can ring alike, whichever bell sticks in each.
@@ -87,9 +87,9 @@ The proofs start from a command that has been read, and stop at the flaws, ringi
 **Filling**
 - `fill` never changes a tied bobbin. It gives an untied one only the combination that was its one choice when `fill` was typed.
 - It ties every bobbin that had just one choice, unless a bell of that choice ends up at its limit. If there's any such bobbin, it ties at least one. If there's none, it says so and changes nothing at all.
-- Its reply is made from exactly the bobbins that it tied, in order, and the new cords.
-- A `fill` that ties anything adds one step to undo, which holds the cords as they were. `undo` takes back the latest step, and no other.
-- Every passing design that left the player's tied bobbins as they were still does so after a `fill`.
+- Its reply lists exactly the ties that it made, in bobbin order.
+- If a `fill` ties anything, an `undo` straight after it takes back all of those ties, and nothing more. `undo` always takes back just the latest step. That other commands lose none of those steps is only tested.
+- If a design could be finished without changing any tied bobbin, it still can after a `fill`, in all the same ways. If a tied bobbin still lacks a cord, `fill` may make a tie that has to come off again.
 
 **Breaks and guesses**
 - A break is staged only on a design that passes, and it's always about the current floor's cords. A bell that's staged as stuck is one of the bobbin's own, and stays silent.
@@ -99,7 +99,7 @@ The proofs start from a command that has been read, and stop at the flaws, ringi
 
 **Help**
 - The choices for a bobbin are exactly the combinations that are in reach, have room, are always heard and can't ring like another bobbin.
-- The search for a solution always ends. It finds one exactly when some passing design for that floor has the ties and cords that it's asked for, and what it finds is such a design.
+- The search behind a hint always ends, and finds a passing design with the cords in question exactly when there is one.
 - A hint says to untie exactly when no passing design keeps all the player's cords, with or without more. On a floor that can be solved, it then names the first bobbin whose cords can't be kept along with those before it.
 - A hint adds to a tied bobbin exactly when the cords can all be kept, but the tied bobbins can't all stay just as they are. It names the first that can't stay along with those before it. The bells come from a passing design that keeps all the cords, and leaves the earlier tied bobbins as they are.
 - Any other tie that it suggests is for an untied bobbin, and is part of a passing design that leaves every tied bobbin as it is.
@@ -107,16 +107,16 @@ The proofs start from a command that has been read, and stop at the flaws, ringi
 - Following the hints can't go on forever, and a hint has nothing to add exactly when the design passes.
 
 **Drawn floors**
-- Exactly one design passes on a drawn floor, and it uses every bell. The floor is of the size, kind and grade that were asked for, in whatever order a player ties the bobbins that have one choice. This is checked on every draw: the game throws candidates away until one passes a check, and it's the check that's proved right.
-- A `draw` that gives a size is either refused, and changes nothing, or puts the player on a floor of that size, kind and grade, with the pattern if one was given. Nothing but those four decides the floor.
+- Exactly one design passes on a drawn floor, and it uses every bell. The floor is of the size, kind and grade that were asked for. Starting from no cords, the grade holds in whatever order a player ties the bobbins that have one choice. All this is checked on every draw: the game throws candidates away until one passes a check, and it's the check that's proved right.
+- A `draw` that gives a size is either refused, and changes nothing, or puts the player on a floor of that size, kind and grade, with the pattern if one was given. Nothing but the size, kind, grade and pattern decides the floor.
 - Only `draw` adds a floor, and a new floor isn't cleared. No command but `quit` ends the game.
 
-The claims share a few short definitions with the code: `Bells.has`, `Design.load`, `Design.has_room`, `Fault.is_possible`, `sound_of` and `Game.design`. A slip in one would change both, so the tests compare the game with a model that works on letters.
+The proofs take a few short definitions from the code: which bells a combination has (`Bells.has`), whether a bell has room (`Design.has_room`, `Design.load` and `Floor.limit`), whether one may stick (`Fault.is_possible`), what a break rings (`sound_of`) and which cords are the player's (`Game.design`). A slip in one would change the rule along with the game, so the tests compare the game with a separate model.
 
 ## What's only tested
 
 - Reading commands, and putting everything into words and charts. The printed rejection is compared with the model's on every design of three bobbins and four bells, and on random ones of twenty bobbins.
-- That `untie`, `choices` and `hint` act on the bobbin and the cords that the player means, and that a refusal names the right bobbins. Also which other commands add a step to undo, `clear`, moving between floors, when a break is called off, the finale, and that the game ends with its input. src/visit.tests plays random visits to their end, and checks the replies against the model.
+- That `untie`, `choices` and `hint` act on the bobbin and the cords that the player means, and that the reply to a refused tie names the right bobbins and bells. Also which other commands add a step to undo, `clear`, moving between floors, when a break is called off, the finale, and that the game ends with its input. src/visit.tests plays random visits to their end, and checks the replies against the model.
 - That the last place on a bell goes to the first bobbin of a `fill` that needs it. The ties are compared with the model's for every design on a few small, crowded floors, and in the random visits.
 - That a rejection lists no flaw twice, and no pair that shares only silence.
 - The order of the choices, which untied bobbin a hint picks, which combination it gives if several would do, and that it comes quickly.
@@ -128,4 +128,4 @@ The claims share a few short definitions with the code: `Bells.has`, `Design.loa
 
 ## What's checked at run time
 
-Indexes and arithmetic that the compiler can't show to be safe are checked as the game runs. So are three assumptions: that a floor has a solution for a hint to suggest a tie from, that a staged bobbin has a bell to stick, and that the ties that are tried in drawing a floor aren't refused. If such a check failed, the game would stop.
+Indexes and arithmetic that the compiler can't show to be safe are checked as the game runs. So are three assumptions: that a floor has a solution for a hint to suggest a tie from, that a staged bobbin has a bell to stick, and that the ties that are tried in drawing a floor or working out a hint aren't refused. If such a check failed, the game would stop.
