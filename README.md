@@ -71,7 +71,7 @@ There are always more bobbins than bells. The most bobbins are:
 
 ## What's proved
 
-The proofs cover what the game decides. Reading what you type, and putting each decision into words and charts, are only tested. These rules hold whenever the game answers, but it isn't proved that it always does.
+These rules are about what the game decides. Reading what you type, and putting each decision into words and charts, are only tested. The rules hold whenever the game answers, but it isn't proved that it always does.
 
 **Passing and rejection**
 - The inspection finds no flaw exactly when every break rings something and no two bobbins' breaks can ring alike, whichever bell sticks in each.
@@ -87,7 +87,7 @@ The proofs cover what the game decides. Reading what you type, and putting each 
 **Filling**
 - `fill` never changes a tied bobbin. It gives an untied one only the combination that was its one choice when `fill` was typed.
 - It ties every bobbin that had just one choice, unless a bell of that choice ends up at its limit. If there's any such bobbin, it ties at least one. If there's none, it says so and changes nothing at all.
-- Its reply lists exactly the ties that it made, in bobbin order.
+- The bobbins that are picked out for its reply are exactly those that it tied, in order.
 - If a `fill` ties anything, an `undo` straight after it takes back all of those ties, and nothing more. `undo` always takes back just the latest step. That other commands lose none of those steps is only tested.
 - If a design could be finished without changing any tied bobbin, it still can after a `fill`, in all the same ways. If a tied bobbin still lacks a cord, `fill` may make a tie that has to come off again.
 
