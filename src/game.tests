@@ -303,14 +303,27 @@ test "fills finish an easy drawn floor" {
   expect game.play("check").starts_with(view.passed)
 }
 
-test "fill doesn't overload a bell, and names only the ties that it made" {
+test "fill doesn't overload a bell, and names the bobbin that it left without room" {
   var game = Game(1)
   own = game.play("1 B; 3 C")
   expect game.play("choices 4") == "Bobbin 4 could have: BC"
   expect game.play("choices 5") == "Bobbin 5 could have: BC"
-  expect game.play("fill") == "Tied 4 to BC.\n\n{reply_to("1 B; 3 C; 4 BC")}"
+  expect game.play("fill")
+    == "Tied 4 to BC.\nThat left no room for bobbin 5.\n\n{reply_to("1 B; 3 C; 4 BC")}"
   expect game.play("choices 5").starts_with("Nothing fits bobbin 5.")
+  expect game.play("fill") == none_to_fill
   expect game.play("undo") == own
+}
+
+test "fill names several bobbins that it left without room, in order" {
+  expect reply_to("floor 5; 1 AB; 3 AC; 6 BD; fill")
+    .starts_with("Tied 2 to ABCD and 7 to EF.\nThat left no room for bobbins 4 and 5.\n\n")
+}
+
+test "fill doesn't name a bobbin that had two choices" {
+  expect reply_to("3 AB; 4 B; choices 5") == "Bobbin 5 could have: C BC"
+  expect reply_to("3 AB; 4 B; fill")
+    .starts_with("Tied 1 to A.\nThat left no room for bobbin 2.\n\n")
 }
 
 test "the help explains fill" {
