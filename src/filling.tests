@@ -1,6 +1,6 @@
 import ./floor { Floor }
 import ./helpers { tied_as }
-import ./model { ModelFloor, combinations_of }
+import ./model { model_designs }
 
 // The ties after a fill, written as `tied_as` reads them.
 fn after_fill(floor: Floor, ties: Str) -> Text {
@@ -30,18 +30,8 @@ test "the last place on a bell goes to the first bobbin, and the round goes on" 
 
 test "a fill is the model's, for every design on a crowded floor" {
   floor = Floor("Test", "", each(false, true), [2, each(1, 2), 2], "AB BC ABC B BC")
-  var designs: List<ModelFloor> = [ModelFloor(floor)]
-  for bobbin, reach in floor.reaches {
-    designs = designs.flat_map(
-      model => combinations_of("{reach}")
-        .filter(wanted => model.refusal(bobbin, wanted) is none)
-        .map(wanted => model.with_tie(bobbin, wanted))
-    )
-  }
-
-  for model in designs {
-    written = model.ties().map(tied => if tied.is_empty() { "-" } else { tied[..] }).join(" ")
-    (filled, newly_tied) = fill(tied_as(floor, written))
+  for model in model_designs(floor) {
+    (filled, newly_tied) = fill(tied_as(floor, model.written()))
     expected = model.filled()
     expect filled.ties.map(tied => "{tied}") == expected
     expect newly_tied == [0, 1, 2, 3, 4].filter(it => expected[it] != model.ties()[it])

@@ -1,4 +1,6 @@
-import ./helpers { all_shapes, model_passes, model_sounds }
+import ./floor { Floor }
+import ./helpers { all_shapes, model_passes, model_sounds, tied_as }
+import ./model { model_designs }
 
 // Plays the lines, which are separated by semicolons, and returns the last reply.
 fn Game.play(edit self, lines: Str) -> Text {
@@ -324,6 +326,16 @@ test "fill doesn't name a bobbin that had two choices" {
   expect reply_to("3 AB; 4 B; choices 5") == "Bobbin 5 could have: C BC"
   expect reply_to("3 AB; 4 B; fill")
     .starts_with("Tied 1 to A.\nThat left no room for bobbin 2.\n\n")
+}
+
+// Some of these fills leave three bobbins without room.
+test "the reply to fill is the model's, for every design on a crowded floor" {
+  floor = Floor("Test", "", each(false, true), [2, each(1, 2), 2], "AB BC ABC B BC AB")
+  var game = Game(1)
+  for model in model_designs(floor) {
+    game.floors[0] = Progress { design: tied_as(floor, model.written()) }
+    expect game.respond("fill") == model.fill_reply()
+  }
 }
 
 test "the help explains fill" {

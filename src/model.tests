@@ -122,6 +122,48 @@ pub fn ModelFloor.filled(self) -> List<Text> {
   now.ties()
 }
 
+// The reply to `fill`, which accounts once for each untied bobbin that has just one choice.
+pub fn ModelFloor.fill_reply(self) -> Text {
+  ties = @filled()
+  var made = List<Text>(), left = List<Text>()
+  for bobbin, tied in @ties() {
+    if not tied.is_empty() or @choices(bobbin).size != 1 { continue }
+    if ties[bobbin].is_empty() {
+      left.push("{bobbin + 1}")
+    } else {
+      made.push("{bobbin + 1} to {ties[bobbin]}")
+    }
+  }
+
+  if made.is_empty() and left.is_empty() { return "No untied bobbin has just one choice." }
+
+  var reply = "Tied {model_list(made)}.\n"
+  if not left.is_empty() {
+    reply.add("That left no room for {model_names("bobbin", left)}.\n")
+  }
+
+  "{reply}\n{ModelFloor { ..self, history: [ties] }.chart()}"
+}
+
+// Every set of cords that the floor allows.
+pub fn model_designs(floor: Floor) -> List<ModelFloor> {
+  var designs: List<ModelFloor> = [ModelFloor(floor)]
+  for bobbin, reach in floor.reaches {
+    designs = designs.flat_map(
+      model => combinations_of("{reach}")
+        .filter(wanted => model.refusal(bobbin, wanted) is none)
+        .map(wanted => model.with_tie(bobbin, wanted))
+    )
+  }
+
+  designs
+}
+
+// The ties, written as `tied_as` reads them.
+pub fn ModelFloor.written(self) -> Text {
+  @ties().map(tied => if tied.is_empty() { "-" } else { tied[..] }).join(" ")
+}
+
 // Every passing design for the floor.
 pub fn ModelFloor.solutions(self) -> List<List<Text>> {
   @solutions_among(@reaches.map(reach => combinations_of(reach)), [])
@@ -200,7 +242,7 @@ fn model_names(noun: Str, names: [Text]) -> Text {
   (if names.size == 1 { "{noun} " } else { "{noun}s " }) + model_list(names)
 }
 
-pub fn model_list(names: [Text]) -> Text {
+fn model_list(names: [Text]) -> Text {
   var text = ""
   for at, name in names {
     if at > 0 {

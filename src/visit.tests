@@ -6,7 +6,7 @@ import ./floor { Floor }
 import ./game { Game }
 import ./helpers { all_shapes, model_passes, model_sounds }
 import ./mill
-import ./model { ModelFloor, letters_of, model_break, model_list, model_rejection }
+import ./model { ModelFloor, letters_of, model_break, model_rejection }
 import ./request { Request }
 import ./view
 
@@ -93,19 +93,9 @@ fn Referee.tie(edit self, line: Str, bobbin: Size, wanted: Str) {
 }
 
 fn Referee.fill(edit self) {
-  reply = @game.respond("fill")
+  expect @game.respond("fill") == @floor().fill_reply()
   ties = @floor().filled()
-  var made = List<Text>()
-  for bobbin, tied in @floor().ties() {
-    if ties[bobbin] != tied { made.push("{bobbin + 1} to {ties[bobbin]}") }
-  }
-
-  if made.is_empty() {
-    expect reply == view.nothing_to_fill
-  } else {
-    @floors[@level].history.push(ties)
-    expect reply == "Tied {model_list(made)}.\n\n{@floor().chart()}"
-  }
+  if ties != @floor().ties() { @floors[@level].history.push(ties) }
 }
 
 fn Referee.clear(edit self) { @expect_ties("clear", @floor().history[0]) }
