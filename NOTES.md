@@ -1,7 +1,7 @@
 # Notes
 
 ## Open questions about the spec
-- **What should `fill` do when its ties don't all fit on a bell?** It's meant to tie each bobbin that has just one choice, but that can break rule 4. On floor 1, after `1 B` and `3 C`, bobbins 4 and 5 can each have only BC, and bell C has room for one more cord. For now the limit wins. `fill` goes in bobbin order, and passes over a bobbin whose combination no longer has room, so here it says "Tied 4 to BC." The reply keeps its form, and doesn't mention bobbin 5. Should it say so, or tie neither?
+None.
 
 ## Rules that must always hold
 1. My design passes only if no two different breaks can ring alike, whichever bell sticks, and no break can go unheard.
@@ -18,7 +18,7 @@
 12. The line that a floor gives for playing it again always brings me that same floor.
 13. Every request that isn't refused gets its floor within a second, and a hint there comes within half a second, whatever my cords.
 14. `fill` never changes a bobbin that's already tied, and gives a bobbin only the one combination that `choices` listed for it.
-15. The reply to `fill` names exactly the ties that it made.
+15. The reply to `fill` names each untied bobbin that had just one choice exactly once: with its new bells if it was tied, and as left without room if it wasn't. It names no other bobbin.
 16. One `undo` takes back the whole of a `fill`, and nothing more.
 
 ## Other rules that a player would notice

@@ -50,7 +50,10 @@ Then `check` says:
 
 That's one round, which one `undo` takes back. A bobbin that comes down to one choice because of those ties waits for the next `fill`. It doesn't ask whether the design can still pass, and leaves two bobbins that ring alike for `check`. If no untied bobbin has just one choice, it says so and changes nothing.
 
-A bell's limit still holds. The ties are made in bobbin order, and if they use up a bell's room, a later bobbin that needed that bell stays untied and isn't named in the reply.
+A bell's limit still holds. The ties are made in bobbin order, and if they use up a bell's room, a later bobbin that needed that bell stays untied, and the reply names it. On floor 1, after `1 B` and `3 C`, it says:
+
+    Tied 4 to BC.
+    That left no room for bobbin 5.
 
 ## Drawing a floor
 
@@ -87,7 +90,7 @@ These rules are about what the game decides. Reading what you type, and putting 
 **Filling**
 - `fill` never changes a tied bobbin. It gives an untied one only the combination that was its one choice when `fill` was typed.
 - It ties every bobbin that had just one choice, unless a bell of that choice ends up at its limit. If there's any such bobbin, it ties at least one. If there's none, it says so and changes nothing at all.
-- The bobbins that are picked out for its reply are exactly those that it tied, in order.
+- Two lists of bobbins are picked out for its reply: exactly those that it tied, and exactly those that had just one choice and are still untied. Each is in order, and no bobbin comes twice.
 - If a `fill` ties anything, an `undo` straight after it takes back all of those ties, and nothing more. `undo` always takes back just the latest step. That other commands lose none of those steps is only tested.
 - If a design could be finished without changing any tied bobbin, it still can after a `fill`, in all the same ways. If a tied bobbin still lacks a cord, `fill` may make a tie that has to come off again.
 
@@ -117,7 +120,7 @@ The proofs take a few short definitions from the code: which bells a combination
 
 - Reading commands, and putting everything into words and charts. The printed rejection is compared with the model's on every design of three bobbins and four bells, and on random ones of twenty bobbins.
 - That `untie`, `choices` and `hint` act on the bobbin and the cords that the player means, and that the reply to a refused tie names the right bobbins and bells. Also which other commands add a step to undo, `clear`, moving between floors, when a break is called off, the finale, and that the game ends with its input. src/visit.tests plays random visits to their end, and checks the replies against the model.
-- That the last place on a bell goes to the first bobbin of a `fill` that needs it. The ties are compared with the model's for every design on a few small, crowded floors, and in the random visits.
+- That the last place on a bell goes to the first bobbin of a `fill` that needs it. The ties and the printed reply are compared with the model's for every design on a few small, crowded floors, and in the random visits.
 - That a rejection lists no flaw twice, and no pair that shares only silence.
 - The order of the choices, which untied bobbin a hint picks, which combination it gives if several would do, and that it comes quickly.
 - That each of the eight floors can be solved, so that there's always a hint to give, and that its advice is true. Each sentence of advice is checked against the floor and a list of all its solutions.

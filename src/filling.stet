@@ -41,23 +41,39 @@ pub spec fn lists_changes(bobbins: [Bobbin], before: Design, after: Design) -> B
     }
 }
 
+// The bobbin had just one choice, and is still untied.
+pub spec fn is_passed_over(before: Design, after: Design, bobbin: Bobbin) -> Bool {
+  bobbin < after.ties.size
+    and after.ties[bobbin].is_empty()
+    and any bells: Bells { is_forced(before, bobbin, bells) }
+}
+
+// `bobbins` has exactly those that were passed over, once each and in order.
+pub spec fn lists_passed_over(bobbins: [Bobbin], before: Design, after: Design) -> Bool {
+  (every at in 1..bobbins.size { bobbins[at - 1] < bobbins[at] })
+    and every bobbin: Bobbin { bobbins.has(bobbin) == is_passed_over(before, after, bobbin) }
+}
+
 pub spec fn has_forced_tie(design: Design) -> Bool {
   any bobbin: Bobbin, bells: Bells { is_forced(design, bobbin, bells) }
 }
 
-// Makes one round of ties, and returns the new design with the bobbins that were tied, in order.
+// The design after a round of ties, and what became of the bobbins that had just one choice.
+pub data Round { filled: Design, newly_tied: List<Bobbin>, passed_over: List<Bobbin> }
+
 // The choices all come from the design as it was, so one tie never leads to another.
-pub fn fill(design: Design) -> (Design, List<Bobbin>) {
-  claim is_one_round(design, result.0)
-  claim lists_changes(result.1, design, result.0)
-  claim result.1.is_empty() == not has_forced_tie(design)
+pub fn fill(design: Design) -> Round {
+  claim is_one_round(design, result.filled)
+  claim lists_changes(result.newly_tied, design, result.filled)
+  claim lists_passed_over(result.passed_over, design, result.filled)
+  claim result.newly_tied.is_empty() == not has_forced_tie(design)
 
   // A player who could have finished from their ties still can, in all the same ways.
   claim every passing: Design {
-    if completes(passing, design) { completes(passing, result.0) }
+    if completes(passing, design) { completes(passing, result.filled) }
   }
 
-  var filled = design, newly_tied = List<Bobbin>()
+  var filled = design, newly_tied = List<Bobbin>(), passed_over = List<Bobbin>()
   for bobbin, tied in design.ties {
     // The bobbins so far have had their turn, and the rest are untouched.
     invariant every done in 0..bobbin { is_kept_or_forced(design, filled, done) }
@@ -69,6 +85,9 @@ pub fn fill(design: Design) -> (Design, List<Bobbin>) {
     }
 
     invariant if newly_tied.is_empty() { filled == design } else { has_forced_tie(design) }
+    invariant every done: Bobbin {
+      passed_over.has(done) == (done < bobbin and is_passed_over(design, filled, done))
+    }
 
     if not tied.is_empty() { continue }
     options = choices(design, bobbin)
@@ -86,9 +105,13 @@ pub fn fill(design: Design) -> (Design, List<Bobbin>) {
     }
 
     // An earlier tie of this round may have taken the last place on a bell.
-    filled.tie(bobbin, only) catch _ { continue }
+    filled.tie(bobbin, only) catch _ {
+      passed_over.push(bobbin)
+      continue
+    }
+
     newly_tied.push(bobbin)
   }
 
-  (filled, newly_tied)
+  Round { filled, newly_tied, passed_over }
 }

@@ -4,7 +4,7 @@ import ./model { model_designs }
 
 // The ties after a fill, written as `tied_as` reads them.
 fn after_fill(floor: Floor, ties: Str) -> Text {
-  (filled, _) = fill(tied_as(floor, ties))
+  filled = fill(tied_as(floor, ties)).filled
   filled.ties.map(tied => if tied.is_empty() { "-" } else { "{tied}" }).join(" ")
 }
 
@@ -31,7 +31,7 @@ test "the last place on a bell goes to the first bobbin, and the round goes on" 
 test "a fill is the model's, for every design on a crowded floor" {
   floor = Floor("Test", "", each(false, true), [2, each(1, 2), 2], "AB BC ABC B BC")
   for model in model_designs(floor) {
-    (filled, newly_tied) = fill(tied_as(floor, model.written()))
+    Round { filled, newly_tied, .. } = fill(tied_as(floor, model.written()))
     expected = model.filled()
     expect filled.ties.map(tied => "{tied}") == expected
     expect newly_tied == [0, 1, 2, 3, 4].filter(it => expected[it] != model.ties()[it])

@@ -5,7 +5,7 @@ import ./command { Command }
 import ./design { Design, Refusal }
 import ./drawing { Drawn }
 import ./drill { Drill, stage }
-import ./filling { has_forced_tie, is_one_round, lists_changes }
+import ./filling { Round, has_forced_tie, is_one_round, lists_changes, lists_passed_over }
 import ./floor { Bobbin }
 import ./hints
 import ./inspection { Break, can_happen, inspect, is_reliable }
@@ -139,17 +139,19 @@ spec fn ties_as_asked(before: Game, after: Game, bobbin: Int, wanted: Bells) -> 
 }
 
 // If any tie is forced, one round of them is made, as a single step to undo, and the reply is made
-// from the bobbins that changed. Otherwise nothing changes.
+// from the bobbins that changed and those that were passed over. Otherwise nothing changes.
 spec fn answers_fill(before: Game, after: Game, reply: Str) -> Bool {
   design = before.design()
+  filled = after.design()
   if has_forced_tie(design) {
     after.level == before.level
-      and after.design() != design
-      and is_one_round(design, after.design())
+      and filled != design
+      and is_one_round(design, filled)
       and after.history() == before.history() + [design]
-      and any named: List<Bobbin> {
-        lists_changes(named, design, after.design())
-          and reply == "{view.ties_made(after.design(), named)}\n\n{view.chart(after.design())}"
+      and any tied: List<Bobbin>, passed_over: List<Bobbin> {
+        lists_changes(tied, design, filled)
+          and lists_passed_over(passed_over, design, filled)
+          and reply == "{view.fill_report(filled, tied, passed_over)}\n\n{view.chart(filled)}"
       }
   } else {
     identical(after, before) and reply == view.nothing_to_fill
@@ -326,7 +328,7 @@ fn Game.tie(edit self, bobbin: Bobbin, wanted: Bells) -> Text {
 fn Game.fill(edit self) -> Text {
   claim answers_fill(old self, self, result)
 
-  (filled, newly_tied) = filling.fill(@design())
+  Round { filled, newly_tied, passed_over } = filling.fill(@design())
   if newly_tied.is_empty() { return view.nothing_to_fill }
 
   prove newly_tied.has(newly_tied[0])
@@ -335,7 +337,7 @@ fn Game.fill(edit self) -> Text {
   prove can_happen(@design(), Break { bobbin: newly_tied[0], fault: :all_ring })
   prove @drill is none
 
-  "{view.ties_made(filled, newly_tied)}\n\n{@change(filled)}"
+  "{view.fill_report(filled, newly_tied, passed_over)}\n\n{@change(filled)}"
 }
 
 fn Game.change(edit self, take changed: Design) -> Text {

@@ -224,8 +224,10 @@ pub fn choices(bobbin: Bobbin, options: [Bells]) -> Text {
 
 pub const nothing_to_fill = "No untied bobbin has just one choice."
 
-pub fn ties_made(design: Design, bobbins: [Bobbin]) -> Text {
-  "Tied {listed(bobbins.map(bobbin => "{bobbin + 1} to {design.ties[bobbin]}"))}."
+pub fn fill_report(design: Design, tied: [Bobbin], passed_over: [Bobbin]) -> Text {
+  made = "Tied {listed(tied.map(bobbin => "{bobbin + 1} to {design.ties[bobbin]}"))}."
+  if passed_over.is_empty() { return made }
+  "{made}\nThat left no room for {named_bobbins(passed_over)}."
 }
 
 pub fn hint(advice: Hint) -> Text {
