@@ -564,6 +564,27 @@ test "the game doesn't pick a pattern that the visit has used, even for another 
   expect pattern_in(reply_to("draw {each(5, 6)} 3 {first_pick}; draw 5 3")) != first_pick
 }
 
+test "the game passes over a pick that gives the puzzle that the player is on" {
+  var game = Game(34)
+  ninth = game.play("draw 4 3")
+  tenth = game.play("draw")
+  expect tenth.starts_with("Floor 10, Pattern 128939:")
+
+  shown = game.play("draw")
+  expect chart_in(shown) != chart_in(ninth) and chart_in(shown) != chart_in(tenth)
+  expect shown.starts_with("Floor 11, ") and pattern_in(shown) != 753088
+  expect game.play("floors").lines().size == 11
+}
+
+test "a pattern that the player gives is never passed over" {
+  var game = Game(1)
+  chart = view.chart(Design(Floor("", "", false, [2, 2, 1], "B ABC A AB")))
+  for (number, pattern) in [(9, 1), (10, 25)] {
+    shown = game.play("draw 4 3 {pattern}")
+    expect shown.starts_with("Floor {number}, Pattern {pattern}:") and chart_in(shown) == chart
+  }
+}
+
 test "picking finds the last unused pattern, and still ends when there's none" (seed: Int) {
   var rng = random.new(seed)
   expect pick_unused(Set.of([1, 2, 4]), 4, edit rng) == 3
