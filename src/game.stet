@@ -6,7 +6,7 @@ import ./design { Design, Refusal }
 import ./drawing { Drawn }
 import ./drill { Drill, stage }
 import ./filling { Round, has_forced_tie, is_one_round, lists_changes, lists_passed_over }
-import ./floor { Bobbin }
+import ./floor { Bobbin, Floor }
 import ./hints
 import ./inspection { Break, can_happen, inspect, is_reliable }
 import ./mill
@@ -128,6 +128,28 @@ spec fn draws_as_asked(before: Game, after: Game, shape: Shape, pattern: Int?) -
   }
 }
 
+// Some floor of the visit has this one's kind, reaches and limits.
+spec fn is_repeat(game: Game, floor: Floor) -> Bool {
+  any progress in game.floors {
+    had = progress.design.floor
+    had.may_stick == floor.may_stick and had.reaches == floor.reaches and had.limits == floor.limits
+  }
+}
+
+spec fn gives_pattern(typed: Command) -> Bool { typed is :draw(_, some(_)) }
+
+// At most one floor is added, and it's a new puzzle unless 100 were drawn and all were repeats.
+spec fn adds_no_repeat(before: Game, after: Game) -> Bool {
+  if after.floors.size != before.floors.size {
+    after.floors.size == before.floors.size + 1
+      and after.level == before.floors.size
+      and if is_repeat(before, after.design().floor) {
+        drawing.draw.calls.size == 100
+          and every drawing.draw(_) returned drawn { is_repeat(before, drawn.solution.floor) }
+      }
+  }
+}
+
 // The player stays on their floor, where the bobbin gets exactly these bells unless that's refused.
 spec fn ties_as_asked(before: Game, after: Game, bobbin: Int, wanted: Bells) -> Bool {
   design = before.design()
@@ -208,6 +230,7 @@ pub fn Game.respond(edit self, line: Str) -> Text {
   // Only `draw` adds a floor.
   claim @floors.size == old @floors.size or (said is some(it) and is_draw(it))
   claim if said is some(:draw(shape, pattern)) { draws_as_asked(old self, self, shape, pattern) }
+  claim (said is some(it) and gives_pattern(it)) or adds_no_repeat(old self, self)
   claim if said == :malformed_draw { identical(self, old self) }
 
   claim @is_over == (old @is_over or said == :quit)
@@ -226,6 +249,7 @@ fn Game.obey(edit self, typed: Command) -> Text {
   claim if typed is :undo { undoes_one_step(old self, self) }
   claim @floors.size == old @floors.size or is_draw(typed)
   claim if typed is :draw(shape, pattern) { draws_as_asked(old self, self, shape, pattern) }
+  claim gives_pattern(typed) or adds_no_repeat(old self, self)
   claim if typed is :malformed_draw { identical(self, old self) }
   claim @is_over == (old @is_over or typed is :quit)
 
@@ -289,6 +313,7 @@ fn Game.go_to(edit self, level: Size) -> Text {
 
 fn Game.draw(edit self, shape: Shape, pattern: Int?) -> Text {
   claim draws_as_asked(old self, self, shape, pattern)
+  claim if pattern is none { adds_no_repeat(old self, self) }
 
   if objection(shape, pattern) is some(reason) { return view.objection(shape, reason) }
 
