@@ -15,11 +15,12 @@ None.
 9. Following the hints, from any cords, ends in a design that passes.
 10. A floor's advice is true of that floor.
 11. Every drawn floor has exactly one design that passes, and is of the size, kind and grade that I asked for.
-12. The line that a floor gives for playing it again always brings me that same floor.
+12. The line that a floor gives for playing it again always brings me that same floor, even if I shared it from an earlier version.
 13. Every request that isn't refused gets its floor within a second, and a hint there comes within half a second, whatever my cords.
 14. `fill` never changes a bobbin that's already tied, and gives a bobbin only the one combination that `choices` listed for it.
 15. The reply to `fill` names each untied bobbin that had just one choice exactly once: with its new bells if it was tied, and as left without room if it wasn't. It names no other bobbin.
 16. One `undo` takes back the whole of a `fill`, and nothing more.
+17. A floor whose pattern the game picks is a puzzle that my visit doesn't have yet, unless 100 picks in a row were repeats.
 
 ## Other rules that a player would notice
 - A break that can ring nothing is rejected. Where a bell may stick, every bobbin therefore needs at least two bells.
@@ -45,5 +46,6 @@ None.
 - On a drawn floor, the design fills every bell to its limit, and each bobbin reaches at most two bells more than it needs.
 - Drawn floors are numbered from 9. Asking for one that the visit already has is the same as going to it by `floor`.
 - With five bells or more, patterns 1 to 100 give at least 90 different charts.
-- A pattern that the game picks is one that no floor of this visit has, of any size, kind or grade. Only a visit that has used all 999999 gets one again. The picks and the staged breaks don't affect each other.
+- A pattern that the game picks is one that no floor of this visit has, of any size, kind or grade. Only a visit that has used all 999999 gets one again, and if it has that very floor, it goes back there. The picks and the staged breaks don't affect each other.
+- A pattern that a floor already has doesn't count as one of a `draw`'s 100 picks. One that was passed over belongs to no floor, so it can be picked again, or asked for.
 - A refused `draw` changes nothing, and leaves a staged break waiting. It's told the first thing that's wrong, out of its form, bells, bobbins, grade and pattern. The words have to come in order. Any whole number fits the form, even a negative or a huge one, and is then refused for its range.

@@ -65,6 +65,8 @@ This makes a floor on which exactly one design passes, and moves there. The defa
 - You can finish an **easy** floor by always tying a bobbin for which `choices` lists just one combination. On a **hard** floor, which needs at least 5 bells, that ties at most half of the bobbins.
 - A **pattern** is a number from 1 to 999999, and the game picks one if you don't. The same size, kind, grade and pattern give the same floor in every visit, so you can share one. Each drawn floor shows the line that brings it.
 
+When the game picks the pattern, it passes over one that gives the same puzzle as any floor of your visit, the mill's eight included. Two floors are the same puzzle if they have the same kind, the same reach for each bobbin and the same limit for each bell. A small size can run out of puzzles, so one `draw` tries at most 100 picks, and takes the last if all are repeats. A pattern that you give is never passed over.
+
 There are always more bobbins than bells. The most bobbins are:
 
 | Bells | 3 | 4 | 5 | 6 | 7 | 8 |
@@ -112,6 +114,7 @@ These rules are about what the game decides. Reading what you type, and putting 
 **Drawn floors**
 - Exactly one design passes on a drawn floor, and it uses every bell. The floor is of the size, kind and grade that were asked for. Starting from no cords, the grade holds in whatever order a player ties the bobbins that have one choice. All this is checked on every draw: the game throws candidates away until one passes a check, and it's the check that's proved right.
 - A `draw` that gives a size is either refused, and changes nothing, or puts the player on a floor of that size, kind and grade, with the pattern if one was given. Nothing but the size, kind, grade and pattern decides the floor.
+- A `draw` with no pattern adds at most one floor, and puts the player on it. That floor is a puzzle that the visit didn't have, unless the game drew exactly 100 floors for that `draw` and all were repeats. That it does add a floor, and that it's the first new puzzle or else the last of the 100, is only tested.
 - Only `draw` adds a floor, and a new floor isn't cleared. No command but `quit` ends the game.
 
 The proofs take a few short definitions from the code: which bells a combination has (`Bells.has`), whether a bell has room (`Design.has_room`, `Design.load` and `Floor.limit`), whether one may stick (`Fault.is_possible`), what a break rings (`sound_of`) and which cords are the player's (`Game.design`). A slip in one would change the rule along with the game, so the tests compare the game with a separate model.
@@ -126,7 +129,7 @@ The proofs take a few short definitions from the code: which bells a combination
 - That each of the eight floors can be solved, so that there's always a hint to give, and that its advice is true. Each sentence of advice is checked against the floor and a list of all its solutions.
 - That drawing finds a floor at all, and within a second, and that a hint there comes within half a second. test/drawing.py times some patterns of every size, kind and grade. A hint on a drawn floor looks at the one solution, and doesn't search.
 - That at least half of a drawn floor's bobbins start with two or more choices, which is also checked on every draw, and that patterns 1 to 100 give at least 90 charts. slow/variety.py tries that for every size, and is run by hand.
-- That a floor's line for playing it again reads back as the same request, and that the charts stay the same from one version to the next. Also which requests are refused, which pattern the game picks, what plain `draw` asks for, and that a floor isn't drawn twice in a visit.
+- That a floor's line for playing it again reads back as the same request, and that the charts stay the same from one version to the next. Also which requests are refused, which pattern the game picks, what plain `draw` asks for, and that asking again for one of the visit's floors goes back to it.
 - That three staged breaks in four have a stuck bell, and that no bobbin or bell is favored. These are counted over thousands of breaks.
 
 ## What's checked at run time

@@ -19,6 +19,11 @@ pub fn Floor.limit(self, bell: Bell) -> Size {
   if bell < @limits.size { @limits[bell] } else { 0 }
 }
 
+// The name and the advice are no part of the puzzle.
+pub fn Floor.is_same_puzzle(self, other: Floor) -> Bool {
+  @may_stick == other.may_stick and @limits == other.limits and @reaches == other.reaches
+}
+
 // Builds a floor from reaches that are written as in "AB BC ABC".
 pub fn Floor.new(name: Str, advice: Str, may_stick: Bool, limits: [Size], reaches: Str) -> Floor {
   Floor {

@@ -14,6 +14,9 @@ import ./request { Request, Shape, max_pattern, objection }
 import ./solver
 import ./view
 
+// The most patterns that one `draw` tries, since a small size can run out of puzzles.
+const max_picks = 100
+
 // How far the player has got with one floor. `earlier` has the designs that undo goes back to.
 type Progress {
   design: Design,
@@ -23,8 +26,13 @@ type Progress {
 }
   claim every undone in @earlier { undone.floor == @design.floor }
   claim if @drawn is some(drawn) { drawn.solution.floor == @design.floor }
-  // Nothing but its request decides a drawn floor.
-  claim if @drawn is some(drawn) and drawing.draw(drawn.request) returns again { again == drawn }
+  claim if @drawn is some(drawn) { is_replayable(drawn) }
+
+// The floor's request is one that isn't refused, and nothing else decides the floor.
+spec fn is_replayable(drawn: Drawn) -> Bool {
+  objection(drawn.request.shape, drawn.request.pattern) is none
+    and if drawing.draw(drawn.request) returns again { again == drawn }
+}
 
 // The mill's own floors count as easy.
 fn Progress.shape(self) -> Shape {
@@ -317,19 +325,42 @@ fn Game.draw(edit self, shape: Shape, pattern: Int?) -> Text {
 
   if objection(shape, pattern) is some(reason) { return view.objection(shape, reason) }
 
-  request = Request { shape, pattern: pattern else @unused_pattern() }
-  if @floors.find_where(progress => progress.drawn?.request == request) is some(level) {
-    return @go_to(level)
+  if pattern is some(given) {
+    request = Request { shape, pattern: given }
+    return @go_to(@level_of(request) else @add_floor(drawing.draw(request)))
   }
 
-  drawn = drawing.draw(request)
-  @floors.push(Progress { design: Design(drawn.solution.floor), drawn })
-  @go_to(@floors.size - 1)
+  // The visit can have this request already only if it has used every pattern.
+  drawn = @draw_fresh(shape)
+  @go_to(@level_of(drawn.request) else @add_floor(drawn))
 }
 
-fn Game.unused_pattern(edit self) -> Int {
-  used = @floors.filter_map(progress => progress.drawn?.request.pattern)
-  pick_unused(Set.of(used), max_pattern, edit @pattern_rng)
+fn Game.level_of(self, request: Request) -> Size? {
+  @floors.find_where(progress => progress.drawn?.request == request)
+}
+
+// Returns the new floor's level.
+fn Game.add_floor(edit self, take drawn: Drawn) -> Size {
+  proved require is_replayable(drawn)
+
+  @floors.push(Progress { design: Design(drawn.solution.floor), drawn })
+  @floors.size - 1
+}
+
+// Picks patterns until one gives a puzzle that the visit doesn't have, or the picks run out.
+fn Game.draw_fresh(edit self, shape: Shape) -> Drawn {
+  used = Set.of(@floors.filter_map(progress => progress.drawn?.request.pattern))
+  var picks = 0
+  loop {
+    pattern = pick_unused(used, max_pattern, edit @pattern_rng)
+    drawn = drawing.draw(Request { shape, pattern })
+    picks += 1
+    if picks == max_picks or not @has_puzzle(drawn.solution.floor) { return drawn }
+  }
+}
+
+fn Game.has_puzzle(self, floor: Floor) -> Bool {
+  @floors.any(progress => progress.design.floor.is_same_puzzle(floor))
 }
 
 // Picks a number from 1 to `most` that isn't used, unless they all are.

@@ -65,6 +65,11 @@ for size in ["6 5", "7 5", "7 6", "8 7", "9 8", "7 6 rusty", "8 7 rusty", "9 8 r
     for grade in ["easy", "hard"]:
         assert len({chart(f"{size} {grade} {pattern}") for pattern in range(1, 101)}) >= 90
 
+# This size has fewer than 300 puzzles, so the later draws use up all of their picks.
+picked = [re.search(r"Floor (\d+), Pattern (\d+)", say("draw 4 3")) for _ in range(300)]
+assert [int(pick[1]) - int(picked[0][1]) for pick in picked] == list(range(300))
+assert len({pick[2] for pick in picked}) == 300
+
 # These were the slowest to draw of patterns 1 to 1500. Each gets hints from no cords to all, and
 # then with a cord missing from one bobbin after another.
 for request in ["20 8 rusty hard 611", "20 5 hard 1287", "20 8 hard 1026"]:
