@@ -341,6 +341,19 @@ test "the help explains fill" {
   expect reply_to("help").contains("\nfill        Tie each untied bobbin that has just one choice")
 }
 
+test "the help warns that fill takes a partly tied bobbin as finished" {
+  var game = Game(1)
+  expect game.play("floor 2; 2 A; 6 C; hint").contains("That's a start.")
+  expect game.play("fill")
+    == "Tied 4 to AC and 7 to AC.\n\n{reply_to("floor 2; 2 A; 6 C; 4 AC; 7 AC")}"
+  expect game.play("hint").ends_with("Untie bobbin 7.")
+
+  warning = "It takes every tied bobbin as finished. "
+    + `If one still lacks a cord, a tie that "fill" makes may have to come off again.`
+  paragraphs = game.play("help").split_text("\n\n").map(lines => lines.replace("\n", " "))
+  expect paragraphs.any(it => it.starts_with(`Each "fill"`) and it.ends_with(warning))
+}
+
 // Every command, with small numbers so that they often name a real bobbin or floor.
 type Number = Int where 0 <= it <= 9
 
