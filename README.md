@@ -50,6 +50,8 @@ Then `check` says:
 
 That's one round, which one `undo` takes back. A bobbin that comes down to one choice because of those ties waits for the next `fill`. It doesn't ask whether the design can still pass, and leaves two bobbins that ring alike for `check`. If no untied bobbin has just one choice, it says so and changes nothing.
 
+`fill` takes every tied bobbin as finished. If one still lacks a cord, a tie that `fill` makes may have to come off again.
+
 A bell's limit still holds. The ties are made in bobbin order, and if they use up a bell's room, a later bobbin that needed that bell stays untied, and the reply names it. On floor 1, after `1 B` and `3 C`, it says:
 
     Tied 4 to BC.

@@ -39,6 +39,8 @@ pub const help = """
 
   Each "fill" is one round, which one "undo" takes back. It looks no deeper than
   "choices". It goes in bobbin order, and skips a tie that no longer has room.
+  It takes every tied bobbin as finished. If one still lacks a cord, a tie that
+  "fill" makes may have to come off again.
 
   The full form is "draw BOBBINS BELLS [sound|rusty] [easy|hard] [PATTERN]". The
   defaults are sound and easy. On a rusty floor, any one bell may stick. A hard
