@@ -221,6 +221,7 @@ pub proof fn hints_run_out(before: Design, only: Design?, after: Design) {
   if hint(before, only) returns advice and follows(before, advice, after) {
     prove 0 <= after.ties.sum(tied => 255 - Int(tied.bits)) <= 255 * after.ties.size
     match advice {
+      // Untying is advised only while `hints_left` counts the tied bobbins.
       :untie(_) => { prove not can_keep_all(before) }
       :extend(bobbin, bells) | :tie(bobbin, bells) => {
         prove is_harmless(before, bobbin, bells)
