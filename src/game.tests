@@ -703,3 +703,70 @@ test "the help gives the form of draw, and the most bobbins that it allows" {
 
   expect help.lines().has(row)
 }
+
+test "help and floors each have a second spelling" {
+  expect reply_to("?") == reply_to("help")
+  expect reply_to("floor") == reply_to("floors")
+}
+
+test "a blank line shows the floor, along with the break that's waiting" {
+  var game = Game(7)
+  alarm = game.play("{first_floor_solved}; check")
+  expect alarm.starts_with("The design passes") and peal_in(alarm) == "BC"
+
+  shown = game.play("show")
+  expect peal_in(shown) == "BC"
+  expect game.respond("") == shown
+  expect game.respond("   ") == shown
+  expect game.play("4").starts_with("Yes, it was bobbin 4. The Winding Shed is cleared!")
+}
+
+test "a wrong answer on a rusty floor is told which bell was stuck" {
+  var game = Game(7)
+  expect peal_in(game.play("floor 5; 1 AB; 2 CD; 3 ACE; 4 ADF; 5 BCF; 6 BDE; 7 EF; check")) == "BC"
+
+  second = game.play("1")
+  expect second.contains("It was bobbin 5 (BCF with F stuck). Listen again.")
+  expect peal_in(second) == "AD"
+
+  third = game.play("1")
+  expect third.contains("It was bobbin 4 (ADF with F stuck). Listen again.")
+  expect peal_in(third) == "BCF"
+}
+
+test "untying a bell that the bobbin doesn't have isn't refused, and is no step to undo" {
+  var game = Game(1)
+  left = game.play("3 ABC; untie 3 c a")
+  expect left == reply_to("3 B")
+  expect game.play("untie 3 H") == left
+  expect game.play("undo") == reply_to("3 ABC")
+  expect game.play("undo") == chart_in(reply_to("show"))
+  expect game.play("undo") == "There's nothing to undo on this floor."
+}
+
+test "a sign or leading zeros make no difference to a draw" {
+  var game = Game(1)
+  shown = game.play("draw +12 05 004071")
+  expect shown.starts_with("Floor 9, ")
+  expect shown.lines().has(`To play it again, type "draw 12 5 sound easy 4071".`)
+  expect game.play("draw 12 5 4071") == shown
+  expect game.play("floor 10") == "There's no floor 10. They run from 1 to 9."
+}
+
+test "a seed gives the same picks in every version" {
+  var game = Game(34)
+  expect game.play("draw 4 3").starts_with("Floor 9, Pattern 42821:")
+  expect game.play("draw").starts_with("Floor 10, Pattern 128939:")
+  expect game.play("draw").starts_with("Floor 11, Pattern 351314:")
+}
+
+test "winning a floor of a cleared mill gives the finale again, and stays there" {
+  var game = Game(1)
+  for _ in 1..=8 { _ = game.win() }
+  answer = game.culprit(game.play("floor 3; check"))
+  expect game.play("{answer}")
+    .ends_with("The Roving Gallery is cleared!\n\n{view.finale}\n\n{offer}")
+
+  marks = game.play("floors").lines().map(line => "{line[..5]}")
+  expect marks == ["  [x]", "  [x]", "> [x]", "  [x]", "  [x]", "  [x]", "  [x]", "  [x]"]
+}

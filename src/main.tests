@@ -12,6 +12,13 @@ test "each line is answered as it arrives, until the player quits" with scenario
   })
 }
 
+test "exit ends the game as quit does, and nothing after it is answered" with scenarios {
+  scenarios.run(main, autostart: false, () => {
+    ran = run_command("", input: "EXIT\nhelp\n")
+    expect ran.exit_code == 0 and ran.stdout.ends_with("\n\nThe mill falls quiet.\n\n")
+  })
+}
+
 test "bytes that aren't text are survived, and the end of the input ends the game" with scenarios {
   scenarios.run(main, autostart: false, () => {
     ran = run_command("", input: concat([[0xff, 0, 0x1b], "\r\nfloor 3"]))
