@@ -1,4 +1,5 @@
-import ./helpers { free_design, model_sounds }
+import ./helpers { free_design }
+import ./model { model_sounds }
 
 const rusty_ties = "AB CD ACE ADF BCF BDE EF"
 

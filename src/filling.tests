@@ -34,6 +34,6 @@ test "a fill is the model's, for every design on a crowded floor" {
     Round { filled, newly_tied, .. } = fill(tied_as(floor, model.written()))
     expected = model.filled()
     expect filled.ties.map(tied => "{tied}") == expected
-    expect newly_tied == [0, 1, 2, 3, 4].filter(it => expected[it] != model.ties()[it])
+    expect newly_tied == [0, 1, 2, 3, 4].filter(it => expected[it] != model.ties[it])
   }
 }

@@ -1,5 +1,5 @@
-import ./helpers { all_shapes, model_passes, model_sounds, tied_as }
-import ./model { model_designs }
+import ./helpers { all_shapes, tied_as }
+import ./model { model_designs, model_passes, model_sounds }
 
 // Plays the lines, which are separated by semicolons, and returns the last reply.
 fn Game.play(edit self, lines: Str) -> Text {

@@ -36,26 +36,3 @@ pub fn all_shapes() -> List<Shape> {
 
   shapes
 }
-
-// A model of the spec that works on letters, and calls none of the game's code. It lists all that
-// might be heard when a bobbin that's tied to these bells snaps.
-pub fn model_sounds(tied: Str, may_stick: Bool) -> List<Text> {
-  var sounds: List<Text> = [tied]
-  if may_stick {
-    for silent in tied.chars { sounds.push(tied.replace("{silent}", "")) }
-  }
-
-  sounds
-}
-
-pub fn model_passes(ties: [Text], may_stick: Bool) -> Bool {
-  var heard = Set<Text>()
-  for tied in ties {
-    for sound in model_sounds(tied, may_stick) {
-      if sound.is_empty() or heard.has(sound) { return false }
-      heard.add(sound)
-    }
-  }
-
-  true
-}

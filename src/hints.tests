@@ -1,9 +1,9 @@
 import random
 import ./drawing
 import ./floor { Floor }
-import ./helpers { all_shapes, bells_of, model_passes, tied_as }
+import ./helpers { all_shapes, bells_of, tied_as }
 import ./mill
-import ./model { ModelFloor }
+import ./model { ModelFloor, model_passes }
 import ./request { Request }
 import ./view
 
@@ -63,7 +63,7 @@ fn agrees(solution: [Text], ties: [Text]) -> Bool {
 
 // Gets a hint, and expects it to be one that the model allows.
 fn checked_hint(design: Design, solutions: [List<Text>], only: Design? = none) -> Hint {
-  modeled = ModelFloor { ..ModelFloor(design.floor), history: [design.ties.map(tied => "{tied}")] }
+  modeled = ModelFloor { ..ModelFloor(design.floor), ties: design.ties.map(tied => "{tied}") }
   given = hint(design, only)
   expect modeled.hints(solutions).has(view.hint(given))
   given

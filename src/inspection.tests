@@ -1,4 +1,5 @@
-import ./helpers { free_design, model_passes, model_sounds }
+import ./helpers { free_design }
+import ./model { model_passes, model_sounds }
 
 fn snap(bobbin: Bobbin, fault: Fault = :all_ring) -> Break { Break { bobbin, fault } }
 

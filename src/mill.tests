@@ -1,5 +1,4 @@
-import ./helpers { model_passes, model_sounds }
-import ./model { ModelFloor, combinations_of, letters_of }
+import ./model { ModelFloor, combinations_of, letters_of, model_passes, model_sounds }
 
 test "the model finds as many solutions as a separate solver did" {
   expect floors.map(floor => ModelFloor(floor).solutions().size) == [20, 4, 9, 8, 2, 1, 1, 1]

@@ -1,45 +1,63 @@
 // A plain model of what the game should print. It works on letters, and calls none of the game's
 // code. `ties` has each bobbin's bells in alphabetical order, and is "" for one that's untied.
 import ./floor { Floor }
-import ./helpers { model_passes, model_sounds }
 
 const alphabet = "ABCDEFGH"
 
-// One floor of a visit. `history` has its ties after each change, with the current ones last.
-pub data ModelFloor {
-  may_stick: Bool,
-  limits: List<Size>,
-  reaches: List<Text>,
-  history: List<List<Text>>,
-  is_cleared: Bool = false,
+// All that might be heard when a bobbin that's tied to these bells snaps.
+pub fn model_sounds(tied: Str, may_stick: Bool) -> List<Text> {
+  var sounds: List<Text> = [tied]
+  if may_stick {
+    for silent in tied.chars { sounds.push(tied.replace("{silent}", "")) }
+  }
+
+  sounds
 }
+
+pub fn model_passes(ties: [Text], may_stick: Bool) -> Bool {
+  var heard = Set<Text>()
+  for tied in ties {
+    for sound in model_sounds(tied, may_stick) {
+      if sound.is_empty() or heard.has(sound) { return false }
+      heard.add(sound)
+    }
+  }
+
+  true
+}
+
+// A floor, and the cords that are on it.
+pub data ModelFloor { may_stick: Bool, limits: List<Size>, reaches: List<Text>, ties: List<Text> }
 
 pub fn ModelFloor.new(floor: Floor) -> ModelFloor {
   ModelFloor {
     may_stick: floor.may_stick,
     limits: floor.limits,
     reaches: floor.reaches.map(reach => "{reach}"),
-    history: [floor.reaches.map(_ => "")],
+    ties: floor.reaches.map(_ => ""),
   }
 }
 
-pub fn ModelFloor.ties(self) -> List<Text> { @history[@history.size - 1] }
+pub fn ModelFloor.with_tie(self, bobbin: Size, wanted: Str) -> ModelFloor {
+  var changed = self
+  changed.ties[bobbin] = wanted
+  changed
+}
 
 pub fn ModelFloor.chart(self) -> Text {
-  ties = @ties()
   var rows: List<Text> = ["    bell "]
-  for bobbin in 0..ties.size { rows.push("{bobbin + 1} ".pad_start(9)) }
+  for bobbin in 0..@ties.size { rows.push("{bobbin + 1} ".pad_start(9)) }
   rows.append(["   cords ", "   limit "])
   for at, limit in @limits {
     bell = alphabet[at..at + 1]
     rows[0].add("  {bell}")
-    for bobbin, tied in ties {
+    for bobbin, tied in @ties {
       untied = if @reaches[bobbin].contains(bell) { "  ." } else { "   " }
       rows[bobbin + 1].add(if tied.contains(bell) { "  {bell}" } else { untied })
     }
 
-    rows[ties.size + 1].add("{ties.count(tied => tied.contains(bell))}".pad_start(3))
-    rows[ties.size + 2].add("{limit}".pad_start(3))
+    rows[@ties.size + 1].add("{@ties.count(tied => tied.contains(bell))}".pad_start(3))
+    rows[@ties.size + 2].add("{limit}".pad_start(3))
   }
 
   rows.map(row => row.trim_end()).join("\n")
@@ -58,7 +76,7 @@ pub fn ModelFloor.refusal(self, bobbin: Size, wanted: Str) -> Text? {
   for at, limit in @limits {
     bell = alphabet[at..at + 1]
     var others = List<Text>()
-    for other, tied in @ties() {
+    for other, tied in @ties {
       if other != bobbin and tied.contains(bell) { others.push("{other + 1}") }
     }
 
@@ -76,7 +94,7 @@ pub fn ModelFloor.refusal(self, bobbin: Size, wanted: Str) -> Text? {
 // What the bobbin could be tied to, with the fewest bells first, and then in alphabetical order.
 pub fn ModelFloor.choices(self, bobbin: Size) -> List<Text> {
   var taken: List<Text> = [""]
-  for other, tied in @ties() {
+  for other, tied in @ties {
     if other != bobbin { taken.append(model_sounds(tied, @may_stick)) }
   }
 
@@ -89,28 +107,20 @@ pub fn ModelFloor.choices(self, bobbin: Size) -> List<Text> {
 // The ties of a player who keeps tying a bobbin that has just one choice. This player starts from
 // the last bobbin, where the game starts from the first.
 pub fn ModelFloor.forced_ties(self) -> List<Text> {
-  var ties = @ties()
-  for bobbin in reverse 0..ties.size {
-    if ties[bobbin].is_empty() and @choices(bobbin) is [only] {
-      ties[bobbin] = only
-      return ModelFloor { ..self, history: [ties] }.forced_ties()
+  for bobbin in reverse 0..@ties.size {
+    if @ties[bobbin].is_empty() and @choices(bobbin) is [only] {
+      return @with_tie(bobbin, only).forced_ties()
     }
   }
 
-  ties
-}
-
-pub fn ModelFloor.with_tie(self, bobbin: Size, wanted: Str) -> ModelFloor {
-  var ties = @ties()
-  ties[bobbin] = wanted
-  ModelFloor { ..self, history: [ties] }
+  @ties
 }
 
 // The ties of a player who asks for every untied bobbin's choices, and only then types a tie for
 // each that had just one. A bell that has filled up refuses a tie, as it always does.
 pub fn ModelFloor.filled(self) -> List<Text> {
   var noted = List<(Size, Text)>()
-  for bobbin, tied in @ties() {
+  for bobbin, tied in @ties {
     if tied.is_empty() and @choices(bobbin) is [only] { noted.push((bobbin, only)) }
   }
 
@@ -119,14 +129,14 @@ pub fn ModelFloor.filled(self) -> List<Text> {
     if now.refusal(bobbin, wanted) is none { now = now.with_tie(bobbin, wanted) }
   }
 
-  now.ties()
+  now.ties
 }
 
 // The reply to `fill`, which accounts once for each untied bobbin that has just one choice.
 pub fn ModelFloor.fill_reply(self) -> Text {
   ties = @filled()
   var made = List<Text>(), left = List<Text>()
-  for bobbin, tied in @ties() {
+  for bobbin, tied in @ties {
     if not tied.is_empty() or @choices(bobbin).size != 1 { continue }
     if ties[bobbin].is_empty() {
       left.push("{bobbin + 1}")
@@ -142,7 +152,7 @@ pub fn ModelFloor.fill_reply(self) -> Text {
     reply.add("That left no room for {model_names("bobbin", left)}.\n")
   }
 
-  "{reply}\n{ModelFloor { ..self, history: [ties] }.chart()}"
+  "{reply}\n{ModelFloor { ..self, ties }.chart()}"
 }
 
 // Every set of cords that the floor allows.
@@ -161,7 +171,7 @@ pub fn model_designs(floor: Floor) -> List<ModelFloor> {
 
 // The ties, written as `tied_as` reads them.
 pub fn ModelFloor.written(self) -> Text {
-  @ties().map(tied => if tied.is_empty() { "-" } else { tied[..] }).join(" ")
+  @ties.map(tied => if tied.is_empty() { "-" } else { tied[..] }).join(" ")
 }
 
 // Every passing design for the floor.
@@ -191,9 +201,8 @@ fn ModelFloor.solutions_among(self, options: [List<Text>], settled: [Int]) -> Li
 
 // Every hint that would be right for the current ties, given all of the floor's solutions.
 pub fn ModelFloor.hints(self, solutions: [List<Text>]) -> List<Text> {
-  ties = @ties()
   var left = copy solutions
-  for bobbin, tied in ties {
+  for bobbin, tied in @ties {
     left.retain(solution => letters_of(tied).all(bell => solution[bobbin].contains(bell)))
     if left.is_empty() {
       return [
@@ -202,7 +211,7 @@ pub fn ModelFloor.hints(self, solutions: [List<Text>]) -> List<Text> {
     }
   }
 
-  for bobbin, tied in ties {
+  for bobbin, tied in @ties {
     if tied.is_empty() { continue }
     if not left.any(solution => solution[bobbin] == tied) {
       return left.map(
@@ -213,7 +222,7 @@ pub fn ModelFloor.hints(self, solutions: [List<Text>]) -> List<Text> {
     left.retain(solution => solution[bobbin] == tied)
   }
 
-  untied = List.filled_by(ties.size, bobbin => bobbin).filter(bobbin => ties[bobbin].is_empty())
+  untied = List.filled_by(@ties.size, bobbin => bobbin).filter(bobbin => @ties[bobbin].is_empty())
   next = untied.min_by(bobbin => @choices(bobbin).size)
     else return [`The overseer has nothing to add. Type "check".`]
 

@@ -1,6 +1,7 @@
 import ./floor { Floor }
-import ./helpers { bells_of, model_passes, tied_as }
+import ./helpers { bells_of, tied_as }
 import ./mill
+import ./model { model_passes }
 
 test "choices leave out what's too far, too heavy, too quiet or too like another bobbin" {
   sound = Floor("Test", "", false, [2, 1, 2], "AB ABC")

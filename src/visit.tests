@@ -4,9 +4,9 @@ import random
 import ./drawing
 import ./floor { Floor }
 import ./game { Game }
-import ./helpers { all_shapes, model_passes, model_sounds }
+import ./helpers { all_shapes }
 import ./mill
-import ./model { ModelFloor, letters_of, model_break, model_rejection }
+import ./model { ModelFloor, letters_of, model_break, model_passes, model_rejection, model_sounds }
 import ./request { Request }
 import ./view
 
@@ -32,12 +32,20 @@ fn Alarm.words(self) -> Text {
 // A floor that was asked for, and the solution that the model finds for it.
 data Asked { request: Request, floor: Floor, solution: Text }
 
+// One floor of the visit. `earlier` has the ties that undo goes back to, with the latest last.
+data Visited { floor: ModelFloor, earlier: List<List<Text>> = [], is_cleared: Bool = false }
+
 type Referee {
   game: Game,
-  floors: List<ModelFloor>,
+  floors: List<Visited>,
   drawn: List<Asked> = [],  // floors 9 and up
   level: Size = 0,
   alarm: Alarm? = none,
+}
+
+fn Referee.new(seed: Int) -> Referee {
+  floors = mill.floors.map(floor => Visited { floor: ModelFloor(floor) })
+  Referee { game: Game(seed), floors }
 }
 
 fn Referee.plan(self) -> read Floor {
@@ -48,15 +56,21 @@ fn Referee.solution(self) -> Text {
   if @level < 8 { solutions[@level] } else { @drawn[@level - 8].solution }
 }
 
-fn Referee.is_mill_cleared(self) -> Bool { @floors[..8].all(floor => floor.is_cleared) }
+fn Referee.is_mill_cleared(self) -> Bool { @floors[..8].all(visited => visited.is_cleared) }
 
-fn Referee.floor(self) -> read ModelFloor { @floors[@level] }
+fn Referee.floor(self) -> read ModelFloor { @floors[@level].floor }
+
+// Puts these ties on the floor as a step to undo, unless it has them already.
+fn Referee.retie(edit self, take ties: List<Text>) {
+  edit visited = @floors[@level]
+  if ties != visited.floor.ties { visited.earlier.push(replace(edit visited.floor.ties, ties)) }
+}
 
 // Reads the new break that a reply ends with.
 fn Referee.listen(edit self, reply: Str) -> Alarm {
   peal = reply.lines().filter(line => line.contains("((")).join("")
   heard = peal.words().filter(word => word.size == 1).join("")
-  sounds = @floor().ties().map(tied => model_sounds(tied, @floor().may_stick))
+  sounds = @floor().ties.map(tied => model_sounds(tied, @floor().may_stick))
   expect sounds.count(its => its.has(heard)) == 1
   alarm = Alarm {
     heard,
@@ -74,10 +88,10 @@ fn Referee.changed(edit self) -> Text {
 }
 
 fn Referee.expect_ties(edit self, line: Str, take ties: List<Text>) {
-  if ties == @floor().ties() {
+  if ties == @floor().ties {
     expect @game.respond(line) == @floor().chart()
   } else {
-    @floors[@level].history.push(ties)
+    @retie(ties)
     expect @game.respond(line) == @changed()
   }
 }
@@ -86,26 +100,23 @@ fn Referee.tie(edit self, line: Str, bobbin: Size, wanted: Str) {
   if @floor().refusal(bobbin, wanted) is some(refusal) {
     expect @game.respond(line) == refusal
   } else {
-    var ties = @floor().ties()
-    ties[bobbin] = wanted
-    @expect_ties(line, ties)
+    @expect_ties(line, @floor().with_tie(bobbin, wanted).ties)
   }
 }
 
 fn Referee.fill(edit self) {
   expect @game.respond("fill") == @floor().fill_reply()
-  ties = @floor().filled()
-  if ties != @floor().ties() { @floors[@level].history.push(ties) }
+  @retie(@floor().filled())
 }
 
-fn Referee.clear(edit self) { @expect_ties("clear", @floor().history[0]) }
+fn Referee.clear(edit self) { @expect_ties("clear", @floor().ties.map(_ => "")) }
 
 fn Referee.undo(edit self) {
-  if @floor().history.size == 1 {
-    expect @game.respond("undo") == view.nothing_to_undo
-  } else {
-    _ = @floors[@level].history.pop()
+  if @floors[@level].earlier.pop() is some(ties) {
+    @floors[@level].floor.ties = ties
     expect @game.respond("undo") == @changed()
+  } else {
+    expect @game.respond("undo") == view.nothing_to_undo
   }
 }
 
@@ -118,11 +129,11 @@ fn Referee.solve(edit self) {
 
 fn Referee.check(edit self) {
   reply = @game.respond("check")
-  if model_passes(@floor().ties(), @floor().may_stick) {
+  if model_passes(@floor().ties, @floor().may_stick) {
     alarm = if @alarm is some(waiting) { waiting } else { @listen(reply) }
     expect reply == "{view.passed}\n\n{alarm.words()}"
   } else {
-    expect reply == model_rejection(@floor().ties(), @floor().may_stick)
+    expect reply == model_rejection(@floor().ties, @floor().may_stick)
   }
 }
 
@@ -141,8 +152,8 @@ fn Referee.draw(edit self, request: Request) {
   level = 8 + (@drawn.find_where(asked => asked.request == request) else @drawn.size)
   if level == @floors.size {
     floor = drawing.draw(request).solution.floor
-    @floors.push(ModelFloor(floor))
-    @drawn.push(Asked { request, floor, solution: @floors[level].solutions()[0].join(" ") })
+    @floors.push(Visited { floor: ModelFloor(floor) })
+    @drawn.push(Asked { request, floor, solution: ModelFloor(floor).solutions()[0].join(" ") })
   }
 
   if level != @level { @alarm = none }
@@ -157,7 +168,7 @@ fn Referee.guess(edit self, bobbin: Size) {
     return
   }
 
-  ties = @floor().ties()
+  ties = @floor().ties
   answer = model_break(ties, alarm.culprit, alarm.heard)
   if bobbin != alarm.culprit {
     next = @listen(reply)
@@ -175,7 +186,7 @@ fn Referee.guess(edit self, bobbin: Size) {
   } else if @is_mill_cleared() {
     expect reply == "{praise}\n\n{view.finale}\n\n{view.offer_to_draw}"
   } else {
-    while @floor().is_cleared { @level = (@level + 1) % 8 }
+    while @floors[@level].is_cleared { @level = (@level + 1) % 8 }
     expect reply == "{praise}\n\n{@shown()}"
   }
 }
@@ -203,7 +214,7 @@ fn Referee.ask_choices(edit self, bobbin: Size) {
 // Listing a floor's solutions is too slow to do in every visit, so a hint is held against one.
 fn Referee.ask_hint(edit self) {
   reply = @game.respond("hint")
-  ties = @floor().ties()
+  ties = @floor().ties
   known = @solution().words().map(word => "{word}")
   words = reply.trim_suffix(".").words().list()
   match words {
@@ -238,7 +249,7 @@ fn Referee.play_one(edit self, edit rng: random.Rng) {
     0..=7 if not near.is_empty() => @tie("tie {bobbin + 1} {near}", bobbin, near)
     8 if not any_bells.is_empty() => @tie("tie {bobbin + 1} {any_bells}", bobbin, any_bells)
     9 if not any_bells.is_empty() => {
-      left = letters_of(@floor().ties()[bobbin]).filter(bell => not any_bells.contains(bell))
+      left = letters_of(@floor().ties[bobbin]).filter(bell => not any_bells.contains(bell))
       @tie("untie {bobbin + 1} {any_bells}", bobbin, left.join(""))
     }
     10 => @tie("untie {bobbin + 1}", bobbin, "")
@@ -279,7 +290,7 @@ fn Referee.play_one(edit self, edit rng: random.Rng) {
 test "every reply in a whole visit is the model's" (seed: Int) {
   set_time_limit(120s)
   var rng = random.new(seed)
-  var referee = Referee { game: Game(seed), floors: mill.floors.map(floor => ModelFloor(floor)) }
+  var referee = Referee(seed)
   var turn = 0
   while not referee.is_mill_cleared() {
     turn += 1
@@ -297,14 +308,14 @@ test "every reply in a whole visit is the model's" (seed: Int) {
 }
 
 test "three breaks in four have a stuck bell, whether a check or a wrong guess stages them" {
-  var referee = Referee { game: Game(1), floors: mill.floors.map(floor => ModelFloor(floor)) }
+  var referee = Referee(1)
   referee.go_to(4)
   referee.solve()
   is_by_guess = each(false, true)
   var stuck = 0
   for _ in 0..2_000 {
     alarm = referee.alarm else panic("a break is always waiting")
-    if alarm.heard != referee.floor().ties()[alarm.culprit] { stuck += 1 }
+    if alarm.heard != referee.floor().ties[alarm.culprit] { stuck += 1 }
     if is_by_guess {
       referee.guess((alarm.culprit + 1) % referee.floor().reaches.size)
     } else {
