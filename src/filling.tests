@@ -1,11 +1,9 @@
 import ./floor { Floor }
-import ./helpers { tied_as }
+import ./helpers { tied_as, ties_of, written }
 import ./model { model_designs }
 
-// The ties after a fill, written as `tied_as` reads them.
 fn after_fill(floor: Floor, ties: Str) -> Text {
-  filled = fill(tied_as(floor, ties)).filled
-  filled.ties.map(tied => if tied.is_empty() { "-" } else { "{tied}" }).join(" ")
+  written(ties_of(fill(tied_as(floor, ties)).filled))
 }
 
 test "a bobbin that comes down to one choice waits for the next round" {
@@ -31,9 +29,9 @@ test "the last place on a bell goes to the first bobbin, and the round goes on" 
 test "a fill is the model's, for every design on a crowded floor" {
   floor = Floor("Test", "", each(false, true), [2, each(1, 2), 2], "AB BC ABC B BC")
   for model in model_designs(floor) {
-    Round { filled, newly_tied, .. } = fill(tied_as(floor, model.written()))
+    Round { filled, newly_tied, .. } = fill(tied_as(floor, written(model.ties)))
     expected = model.filled()
-    expect filled.ties.map(tied => "{tied}") == expected
+    expect ties_of(filled) == expected
     expect newly_tied == [0, 1, 2, 3, 4].filter(it => expected[it] != model.ties[it])
   }
 }

@@ -1,4 +1,4 @@
-import ./helpers { all_shapes, tied_as }
+import ./helpers { all_shapes, tied_as, ties_of, written }
 import ./model { model_designs, model_passes, model_sounds }
 
 // Plays the lines, which are separated by semicolons, and returns the last reply.
@@ -332,7 +332,7 @@ test "the reply to fill is the model's, for every design on a crowded floor" {
   floor = Floor("Test", "", each(false, true), [2, each(1, 2), 2], "AB BC ABC B BC AB")
   var game = Game(1)
   for model in model_designs(floor) {
-    game.floors[0] = Progress { design: tied_as(floor, model.written()) }
+    game.floors[0] = Progress { design: tied_as(floor, written(model.ties)) }
     expect game.respond("fill") == model.fill_reply()
   }
 }
@@ -400,7 +400,7 @@ test "whatever is played, only a guess on a passing design clears a floor" (
     for level, progress in game.floors {
       expect progress.design.floor == mill.floors[level]
       if progress.is_cleared != before.floors[level].is_cleared {
-        ties = progress.design.ties.map(tied => "{tied}")
+        ties = ties_of(progress.design)
         expect move is :guess(_) and model_passes(ties, mill.floors[level].may_stick)
       }
     }

@@ -1,4 +1,4 @@
-// Short ways to write bells and designs in tests.
+// Short ways to write bells, designs and shapes in tests. What's right is left to model.tests.
 import ./bells { Bells, no_bells }
 import ./design { Design }
 import ./floor { Floor }
@@ -15,6 +15,14 @@ pub fn tied_as(floor: Floor, ties: Str) -> Design {
 
   design
 }
+
+// Writes the model's ties as `tied_as` reads them.
+pub fn written(ties: [Text]) -> Text {
+  ties.map(tied => if tied.is_empty() { "-" } else { tied[..] }).join(" ")
+}
+
+// A design's ties as the model has them.
+pub fn ties_of(design: Design) -> List<Text> { design.ties.map(tied => "{tied}") }
 
 // A design on a floor where reach and limits rule nothing out.
 pub fn free_design(ties: Str, may_stick: Bool) -> Design {

@@ -1,7 +1,7 @@
 import random
 import ./drawing
 import ./floor { Floor }
-import ./helpers { all_shapes, bells_of, tied_as }
+import ./helpers { all_shapes, bells_of, tied_as, ties_of }
 import ./mill
 import ./model { ModelFloor, model_passes }
 import ./request { Request }
@@ -36,7 +36,7 @@ test "following the hints leads from any tangle to a pass" (level: u8, tangle: L
     }
   }
 
-  expect model_passes(design.ties.map(tied => "{tied}"), floor.may_stick)
+  expect model_passes(ties_of(design), floor.may_stick)
 }
 
 // Four bobbins and five bells. Bells that may stick call for more cords and a longer reach.
@@ -63,7 +63,7 @@ fn agrees(solution: [Text], ties: [Text]) -> Bool {
 
 // Gets a hint, and expects it to be one that the model allows.
 fn checked_hint(design: Design, solutions: [List<Text>], only: Design? = none) -> Hint {
-  modeled = ModelFloor { ..ModelFloor(design.floor), ties: design.ties.map(tied => "{tied}") }
+  modeled = ModelFloor { ..ModelFloor(design.floor), ties: ties_of(design) }
   given = hint(design, only)
   expect modeled.hints(solutions).has(view.hint(given))
   given
@@ -104,7 +104,7 @@ fn follow_checked_hints(floor: Floor, only: Design?) {
       }
     }
 
-    expect solutions.has(design.ties.map(tied => "{tied}"))
+    expect solutions.has(ties_of(design))
   }
 }
 
@@ -133,11 +133,10 @@ test "hints and finishing agree with a list of all a small floor's solutions" (
     }
 
     if design.refusal(bobbin, wanted) is none { design.tie(bobbin, wanted) }
-    ties = design.ties.map(tied => "{tied}")
+    ties = ties_of(design)
     left = solutions.filter(solution => agrees(solution, ties))
     match solver.finish(design, []) {
-      some(finished) =>
-        expect finished.floor == floor and left.has(finished.ties.map(tied => "{tied}"))
+      some(finished) => expect finished.floor == floor and left.has(ties_of(finished))
       none => expect left.is_empty()
     }
 

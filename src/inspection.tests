@@ -1,4 +1,4 @@
-import ./helpers { free_design }
+import ./helpers { free_design, written }
 import ./model { model_passes, model_sounds }
 
 fn snap(bobbin: Bobbin, fault: Fault = :all_ring) -> Break { Break { bobbin, fault } }
@@ -34,8 +34,7 @@ test "every pair that rings alike is listed" {
 
 test "the verdict is the model's" (first: Bells, rest: List<Bells>, may_stick: Bool) {
   ties = (rest + [first]).map(tied => "{tied}")
-  written = ties.map(tied => if tied.is_empty() { "-" } else { tied[..] }).join(" ")
-  expect inspect(free_design(written, may_stick)).is_empty() == model_passes(ties, may_stick)
+  expect inspect(free_design(written(ties), may_stick)).is_empty() == model_passes(ties, may_stick)
 }
 
 // With only four bells, most designs have several flaws.

@@ -169,11 +169,6 @@ pub fn model_designs(floor: Floor) -> List<ModelFloor> {
   designs
 }
 
-// The ties, written as `tied_as` reads them.
-pub fn ModelFloor.written(self) -> Text {
-  @ties.map(tied => if tied.is_empty() { "-" } else { tied[..] }).join(" ")
-}
-
 // Every passing design for the floor.
 pub fn ModelFloor.solutions(self) -> List<List<Text>> {
   @solutions_among(@reaches.map(reach => combinations_of(reach)), [])

@@ -1,5 +1,5 @@
 import ./floor { Floor }
-import ./helpers { bells_of, tied_as }
+import ./helpers { bells_of, tied_as, ties_of }
 import ./mill
 import ./model { model_passes }
 
@@ -30,7 +30,7 @@ test "finishing adds to the cords that it's told to keep, but not to a bobbin th
 test "every floor can be solved" {
   floor = mill.floors[each(0..mill.floors.size)]
   solved = finish(Design(floor), []) else panic("{floor.name} has no solution")
-  expect model_passes(solved.ties.map(tied => "{tied}"), floor.may_stick)
+  expect model_passes(ties_of(solved), floor.may_stick)
 }
 
 test "every floor has more bobbins than bells, and they reach only its own bells" {

@@ -1,12 +1,11 @@
 import random
-import ./helpers { free_design }
+import ./helpers { free_design, written }
 import ./inspection { inspect }
 import ./model { model_rejection }
 
 fn expect_true_rejection(ties: [Bells], may_stick: Bool) {
   letters = ties.map(tied => "{tied}")
-  written = letters.map(tied => if tied.is_empty() { "-" } else { tied[..] }).join(" ")
-  design = free_design(written, may_stick)
+  design = free_design(written(letters), may_stick)
   expect rejection(design, inspect(design)) == model_rejection(letters, may_stick)
 }
 
