@@ -3,18 +3,16 @@
 
 This takes too long for the gate. Run it as `PROGRAM=tmp/main slow/variety.py`.
 """
-import os
+import pathlib
 import re
 import subprocess
+import sys
 
-MOST_BOBBINS = {"sound": {5: 20, 6: 20, 7: 20, 8: 20}, "rusty": {6: 10, 7: 14, 8: 20}}
+sys.path.append(str(pathlib.Path(__file__).resolve().parent.parent / "test"))
+from harness import PROGRAM, shapes
 
-for kind, row in MOST_BOBBINS.items():
-    for bells, most in row.items():
-        for bobbins in range(bells + 1, most + 1):
-            for grade in ["easy", "hard"]:
-                shape = f"{bobbins} {bells} {kind} {grade}"
-                lines = "".join(f"draw {shape} {pattern}\n" for pattern in range(1, 101))
-                shown = subprocess.check_output([os.environ["PROGRAM"]], input=lines, text=True)
-                charts = re.findall(r"^    bell .*?limit[ \d]+$", shown, re.M | re.S)[1:]
-                assert len(charts) == 100 and len(set(charts)) >= 90, shape
+for shape in shapes(fewest_bells=5):
+    lines = "".join(f"draw {shape} {pattern}\n" for pattern in range(1, 101))
+    shown = subprocess.check_output([PROGRAM], input=lines, text=True)
+    charts = re.findall(r"^    bell .*?limit[ \d]+$", shown, re.M | re.S)[1:]
+    assert len(charts) == 100 and len(set(charts)) >= 90, shape

@@ -5,57 +5,34 @@ The time limits are for an optimized build, which `stet test --thorough --script
 --thorough the game is some eight times slower, and the slowest draw is close to its limit.
 """
 import hashlib
-import os
 import re
-import subprocess
 import time
 
-MOST_BOBBINS = {
-    "sound": {3: 7, 4: 15, 5: 20, 6: 20, 7: 20, 8: 20},
-    "rusty": {6: 10, 7: 14, 8: 20},
-}
+from harness import Game, shapes
 
-game = subprocess.Popen(
-    [os.environ["PROGRAM"]], stdin=subprocess.PIPE, stdout=subprocess.PIPE, text=True
-)
+game = Game()
 
 
-def read_until(start):
-    """Returns the text up to and including the first line that begins with `start`."""
-    lines = []
-    while not lines or not lines[-1].strip().startswith(start):
-        lines.append(game.stdout.readline())
-        assert lines[-1], f"the game ended before {start!r}: {lines}"
-    return "".join(lines)
-
-
-def say(line, until="limit", seconds=1):
+def timed(line, until="limit", seconds=1):
     began = time.monotonic()
-    game.stdin.write(line + "\n")
-    game.stdin.flush()
-    reply = read_until(until)
+    reply = game.say(line, until)
     assert time.monotonic() - began < seconds, f"{line!r} took too long"
     return reply
 
 
 def chart(request):
-    return say(f"draw {request}").split("\n\n")[-1]
+    return timed(f"draw {request}").split("\n\n")[-1]
 
 
 def hint():
-    return re.search(r"Tie bobbin (\d+) to (\w+)", say("hint", "The overseer", seconds=0.5))
+    return re.search(r"Tie bobbin (\d+) to (\w+)", timed("hint", "The overseer", seconds=0.5))
 
 
-read_until("limit")
+game.read_until("limit")
 
 # Players share floors by their patterns, so a change to this digest breaks what they've shared.
 charts = [
-    chart(f"{bobbins} {bells} {kind} {grade} {pattern}")
-    for kind, row in MOST_BOBBINS.items()
-    for bells, most in row.items()
-    for bobbins in range(bells + 1, most + 1)
-    for grade in (["easy", "hard"] if bells >= 5 else ["easy"])
-    for pattern in [1, 2, 100, 4071, 999_999]
+    chart(f"{shape} {pattern}") for shape in shapes() for pattern in [1, 2, 100, 4071, 999_999]
 ]
 digest = hashlib.sha256("".join(charts).encode()).hexdigest()[:16]
 assert digest == "1a3f6ee6fe033784", digest
@@ -66,7 +43,7 @@ for size in ["6 5", "7 5", "7 6", "8 7", "9 8", "7 6 rusty", "8 7 rusty", "9 8 r
         assert len({chart(f"{size} {grade} {pattern}") for pattern in range(1, 101)}) >= 90
 
 # This size has fewer than 300 puzzles, so the later draws use up all of their picks.
-picked = [re.search(r"Floor (\d+), Pattern (\d+)", say("draw 4 3")) for _ in range(300)]
+picked = [re.search(r"Floor (\d+), Pattern (\d+)", timed("draw 4 3")) for _ in range(300)]
 assert [int(pick[1]) - int(picked[0][1]) for pick in picked] == list(range(300))
 assert len({pick[2] for pick in picked}) == 300
 
@@ -76,12 +53,12 @@ for request in ["20 8 rusty hard 611", "20 5 hard 1287", "20 8 hard 1026"]:
     chart(request)
     steps = []
     while step := hint():
-        say(f"tie {step[1]} {step[2]}")
+        timed(f"tie {step[1]} {step[2]}")
         steps.append(step)
 
     assert len(steps) == 20
     for step in steps:
-        say(f"untie {step[1]} {step[2][0]}")
+        timed(f"untie {step[1]} {step[2][0]}")
         assert hint()
 
 # An easy floor is one that fills alone can finish, however large it is.
@@ -89,12 +66,12 @@ for request in ["20 5 7", "20 8 7", "20 8 rusty 7"]:
     chart(request)
     tied = []
     while len(tied) < 20:
-        made = re.findall(r"(\d+) to [A-H]+", say("fill", ("limit", "No untied")))
+        made = re.findall(r"(\d+) to [A-H]+", timed("fill", ("limit", "No untied")))
         assert made, f"fill stalled on {request}"
         tied += made
 
     assert sorted(map(int, tied)) == list(range(1, 21))
-    assert "The design passes" in say("check", ("Which bobbin", "The design is rejected"))
+    assert "The design passes" in timed("check", ("Which bobbin", "The design is rejected"))
 
-say("quit", "The mill falls quiet.")
-assert game.wait(10) == 0
+timed("quit", "The mill falls quiet.")
+assert game.process.wait(10) == 0

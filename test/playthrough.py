@@ -1,56 +1,39 @@
 #!/usr/bin/env python3
 """Plays the built game through pipes, knowing only what it prints, and then gives it huge input."""
-import os
 import re
 import subprocess
 
-PROGRAM = os.environ["PROGRAM"]
-game = subprocess.Popen([PROGRAM], stdin=subprocess.PIPE, stdout=subprocess.PIPE, text=True)
-
-
-def read_until(start):
-    """Returns the lines up to and including the first that begins with `start`."""
-    lines = []
-    while not lines or not lines[-1].strip().startswith(start):
-        line = game.stdout.readline()
-        assert line, f"the game ended before {start!r}: {lines}"
-        lines.append(line.rstrip("\n"))
-    return lines
-
-
-def say(line, until):
-    game.stdin.write(line + "\n")
-    game.stdin.flush()
-    return read_until(until)
+from harness import PROGRAM, Game
 
 
 def sounds(tied, may_stick):
     return {tied} | ({tied.replace(bell, "") for bell in tied} if may_stick else set())
 
 
+game = Game()
 for floor in range(1, 9):
-    chart = read_until("limit")
-    heading = next(line for line in chart if line.startswith(f"Floor {floor},"))
+    chart = game.read_until("limit")
+    heading = next(line for line in chart.splitlines() if line.startswith(f"Floor {floor},"))
     may_stick = "may stick" in heading
-    while step := re.search(r"Tie bobbin (\d+) to (\w+)", say("hint", "The overseer")[-1]):
-        chart = say(f"tie {step[1]} {step[2]}", "limit")
+    while step := re.search(r"Tie bobbin (\d+) to (\w+)", game.say("hint", "The overseer")):
+        chart = game.say(f"tie {step[1]} {step[2]}", "limit")
 
-    rows = [line.split() for line in chart if re.match(r" +\d", line)]
+    rows = [line.split() for line in chart.splitlines() if re.match(r" +\d", line)]
     ties = {row[0]: "".join(row[1:]).replace(".", "") for row in rows}
-    for bell, limit in zip("ABCDEFGH", chart[-1].split()[1:]):
+    for bell, limit in zip("ABCDEFGH", chart.splitlines()[-1].split()[1:]):
         assert sum(bell in tied for tied in ties.values()) <= int(limit)
 
     possible = [sound for tied in ties.values() for sound in sounds(tied, may_stick)]
     assert "" not in possible and len(set(possible)) == len(possible)
 
-    heard = "".join(re.findall(r"\(\( (\w) \)\)", "\n".join(say("check", "Which bobbin"))))
+    heard = "".join(re.findall(r"\(\( (\w) \)\)", game.say("check", "Which bobbin")))
     [culprit] = [bobbin for bobbin, tied in ties.items() if heard in sounds(tied, may_stick)]
-    say(culprit, f"Yes, it was bobbin {culprit}")
+    game.say(culprit, f"Yes, it was bobbin {culprit}")
 
-assert "The mill is yours" in "".join(read_until('Type "draw" for a fresh floor, or "quit".'))
-say("draw", "Floor 9, Pattern")
-say("quit", "The mill falls quiet.")
-assert game.wait(10) == 0
+assert "The mill is yours" in game.read_until('Type "draw" for a fresh floor, or "quit".')
+game.say("draw", "Floor 9, Pattern")
+game.say("quit", "The mill falls quiet.")
+assert game.process.wait(10) == 0
 
 # A hint searches once or twice for each tied bobbin, so these are among the slowest cords for it.
 # The time limit allows each hint a fifth of a second, which is over ten times what it needs.
