@@ -1,5 +1,5 @@
-import ./helpers { all_shapes, tied_as, ties_of, written }
-import ./model { model_designs, model_passes, model_sounds }
+import ./helpers { all_shapes, chart_in, pattern_in, peal_in, tied_as, ties_of, written }
+import ./model { model_culprit, model_designs, model_passes }
 
 // Plays the lines, which are separated by semicolons, and returns the last reply.
 fn Game.play(edit self, lines: Str) -> Text {
@@ -111,23 +111,9 @@ test "a design with no flaws passes" {
   expect reply_to("{first_floor_solved}; check").starts_with("The design passes")
 }
 
-// The letters that ring in a reply, as in "AC".
-fn peal_in(reply: Str) -> Text {
-  reply.lines()
-    .filter(line => line.contains("(("))
-    .join("")
-    .words()
-    .filter(word => word.size == 1)
-    .join("")
-}
-
 // Works out the answer as a player would, from the printed ringing and the cords.
 fn Game.culprit(self, reply: Str) -> Int {
-  design = @design()
-  index = design.ties.find_where(
-    tied => model_sounds("{tied}", design.floor.may_stick).has(peal_in(reply))
-  )
-  (index else panic("no bobbin can ring like that")) + 1
+  1 + model_culprit(ties_of(@design()), @design().floor.may_stick, peal_in(reply))
 }
 
 test "a right answer clears the floor, and leads to the next" (seed: Int) {
@@ -405,16 +391,6 @@ test "whatever is played, only a guess on a passing design clears a floor" (
       }
     }
   }
-}
-
-// The chart in a reply that shows a floor.
-fn chart_in(reply: Str) -> Text {
-  reply.split_text("\n\n").get(1) else panic("no chart: {reply}")
-}
-
-// The pattern in a reply that shows a drawn floor.
-fn pattern_in(reply: Str) -> Int {
-  reply.words().get(3)?.trim_suffix(":").to_int() else panic("no pattern: {reply}")
 }
 
 test "a drawn floor is the same whatever the seed, and whatever was drawn before" {

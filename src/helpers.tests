@@ -1,4 +1,5 @@
-// Short ways to write bells, designs and shapes in tests. What's right is left to model.tests.
+// Short ways to write bells, designs and shapes in tests, and to read the game's replies. What's
+// right is left to model.tests.
 import ./bells { Bells, no_bells }
 import ./design { Design }
 import ./floor { Floor }
@@ -43,4 +44,24 @@ pub fn all_shapes() -> List<Shape> {
   }
 
   shapes
+}
+
+// The letters that ring in a reply, as in "AC".
+pub fn peal_in(reply: Str) -> Text {
+  reply.lines()
+    .filter(line => line.contains("(("))
+    .join("")
+    .words()
+    .filter(word => word.size == 1)
+    .join("")
+}
+
+// The chart in a reply that shows a floor.
+pub fn chart_in(reply: Str) -> Text {
+  reply.split_text("\n\n").get(1) else panic("no chart: {reply}")
+}
+
+// The pattern in a reply that shows a drawn floor.
+pub fn pattern_in(reply: Str) -> Int {
+  reply.words().get(3)?.trim_suffix(":").to_int() else panic("no pattern: {reply}")
 }

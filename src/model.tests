@@ -26,6 +26,13 @@ pub fn model_passes(ties: [Text], may_stick: Bool) -> Bool {
   true
 }
 
+// The one bobbin that can ring like that.
+pub fn model_culprit(ties: [Text], may_stick: Bool, heard: Str) -> Size {
+  sounds = ties.map(tied => model_sounds(tied, may_stick))
+  expect sounds.count(its => its.has(heard)) == 1
+  sounds.find_where(its => its.has(heard)) else panic("no bobbin can ring {heard}")
+}
+
 // A floor, and the cords that are on it.
 pub data ModelFloor { may_stick: Bool, limits: List<Size>, reaches: List<Text>, ties: List<Text> }
 

@@ -4,9 +4,9 @@ import random
 import ./drawing
 import ./floor { Floor }
 import ./game { Game }
-import ./helpers { all_shapes }
+import ./helpers { all_shapes, peal_in }
 import ./mill
-import ./model { ModelFloor, letters_of, model_break, model_passes, model_rejection, model_sounds }
+import ./model { ModelFloor, letters_of, model_break, model_culprit, model_passes, model_rejection }
 import ./request { Request }
 import ./view
 
@@ -68,15 +68,8 @@ fn Referee.retie(edit self, take ties: List<Text>) {
 
 // Reads the new break that a reply ends with.
 fn Referee.listen(edit self, reply: Str) -> Alarm {
-  peal = reply.lines().filter(line => line.contains("((")).join("")
-  heard = peal.words().filter(word => word.size == 1).join("")
-  sounds = @floor().ties.map(tied => model_sounds(tied, @floor().may_stick))
-  expect sounds.count(its => its.has(heard)) == 1
-  alarm = Alarm {
-    heard,
-    culprit: sounds.find_where(its => its.has(heard)) else panic("no culprit"),
-  }
-
+  heard = peal_in(reply)
+  alarm = Alarm { heard, culprit: model_culprit(@floor().ties, @floor().may_stick, heard) }
   @alarm = alarm
   alarm
 }
