@@ -1,5 +1,5 @@
 import ./helpers { all_shapes, chart_in, pattern_in, peal_in, tied_as, ties_of, written }
-import ./model { model_culprit, model_designs, model_passes }
+import ./model { model_culprit, model_designs }
 
 // Plays the lines, which are separated by semicolons, and returns the last reply.
 fn Game.play(edit self, lines: Str) -> Text {
@@ -340,56 +340,12 @@ test "the help warns that fill takes a partly tied bobbin as finished" {
   expect paragraphs.any(it => it.starts_with(`Each "fill"`) and it.ends_with(warning))
 }
 
-// Every command, with small numbers so that they often name a real bobbin or floor.
-type Number = Int where 0 <= it <= 9
-
-type Move =
-  | tie(Number, u8)
-  | untie(Number)
-  | go_to(Number)
-  | guess(Number)
-  | choices(Number)
-  | follow_hint
-  | fill
-  | undo
-  | clear
-  | check
-
-fn Game.line_for(self, move: Move) -> Text {
-  match move {
-    :tie(number, bits) => "tie {number} {Bells { bits }}"
-    :untie(number) => "untie {number}"
-    :go_to(number) => "floor {number}"
-    :guess(number) => "guess {number}"
-    :choices(number) => "choices {number}"
-    :follow_hint => match hints.hint(@design()) {
-      :untie(bobbin) => "untie {bobbin + 1}"
-      :extend(bobbin, bells) | :tie(bobbin, bells) => "tie {bobbin + 1} {bells}"
-      :ready => "check"
-    }
-    :fill => "fill"
-    :undo => "undo"
-    :clear => "clear"
-    :check => "check"
-  }
-}
-
-test "whatever is played, only a guess on a passing design clears a floor" (
-  moves: List<Move>,
-  starts_solved: Bool,
-) {
-  var game = Game(1)
-  if starts_solved { _ = game.play("{first_floor_solved}; check") }
-  for move in moves {
-    before = copy game
-    expect not game.respond(game.line_for(move)).is_empty()
-    for level, progress in game.floors {
-      expect progress.design.floor == mill.floors[level]
-      if progress.is_cleared != before.floors[level].is_cleared {
-        ties = ties_of(progress.design)
-        expect move is :guess(_) and model_passes(ties, mill.floors[level].may_stick)
-      }
-    }
+// Types what a hint would say to, and returns the reply.
+fn Game.follow_hint(edit self) -> Text {
+  match hints.hint(@design()) {
+    :untie(bobbin) => @play("untie {bobbin + 1}")
+    :extend(bobbin, bells) | :tie(bobbin, bells) => @play("tie {bobbin + 1} {bells}")
+    :ready => @play("check")
   }
 }
 
@@ -454,7 +410,7 @@ test "hints finish a hard floor where counting stops, and a plain draw brings an
   var game = Game(1)
   _ = game.play("draw 10 6 rusty hard 2")
   expect game.tie_forced() <= 5
-  for _ in 0..10 { _ = game.play(game.line_for(:follow_hint)) }
+  for _ in 0..10 { _ = game.follow_hint() }
   expect game.play("check").starts_with(view.passed)
 
   shown = game.play("draw")
@@ -470,7 +426,7 @@ test "hints finish a hard floor where counting stops, and a plain draw brings an
 test "drawing a floor that the visit has goes back to it" {
   var game = Game(1)
   bare = chart_in(game.play("draw 7 3 9"))
-  tied = game.play(game.line_for(:follow_hint))
+  tied = game.follow_hint()
   shown = game.play("floor 2; draw 7 3 sound easy 9")
   expect shown.starts_with("Floor 9, Pattern 9:") and chart_in(shown) == tied and tied != bare
   expect game.play("undo") == bare

@@ -205,7 +205,8 @@ fn Referee.ask_choices(edit self, bobbin: Size) {
 }
 
 // Listing a floor's solutions is too slow to do in every visit, so a hint is held against one.
-fn Referee.ask_hint(edit self) {
+// Returns the bobbin that it names, and the bells that it would leave there.
+fn Referee.ask_hint(edit self) -> (Size, Text)? {
   reply = @game.respond("hint")
   ties = @floor().ties
   known = @solution().words().map(word => "{word}")
@@ -217,28 +218,53 @@ fn Referee.ask_hint(edit self) {
       expect List
         .filled_by(bobbin + 1, at => at)
         .any(at => letters_of(ties[at]).any(bell => not known[at].contains(bell)))
+      (bobbin, "")
     }
     [.., "start.", "Tie", "bobbin", number, "to", bells] => {
       bobbin = (number.to_int() else panic("not a bobbin")) - 1
       expect 0 < ties[bobbin].size < bells.size and @floor().refusal(bobbin, bells) is none
       expect letters_of(ties[bobbin]).all(bell => bells.contains(bell))
+      (bobbin, "{bells}")
     }
     [.., "Tie", "bobbin", number, "to", bells] => {
       bobbin = (number.to_int() else panic("not a bobbin")) - 1
       expect ties[bobbin] == "" and @floor().choices(bobbin).has(bells)
+      (bobbin, "{bells}")
     }
     else => {
       expect reply == `The overseer has nothing to add. Type "check".`
       expect model_passes(ties, @floor().may_stick)
+      none
     }
   }
+}
+
+fn Referee.follow_hint(edit self) {
+  match @ask_hint() {
+    some((bobbin, "")) => @tie("untie {bobbin + 1}", bobbin, "")
+    some((bobbin, bells)) => @tie("tie {bobbin + 1} {bells}", bobbin, bells)
+    none => @check()
+  }
+}
+
+// Gives each command that takes a number one that's this far past the last, or else 0.
+fn Referee.miscount(edit self, excess: Size) {
+  bobbins = @floor().reaches.size
+  bobbin = if excess == 0 { 0 } else { bobbins + excess }
+  for line in ["tie {bobbin} A", "untie {bobbin}", "guess {bobbin}", "choices {bobbin}"] {
+    expect @game.respond(line) == "There's no bobbin {bobbin}. They run from 1 to {bobbins}."
+  }
+
+  floor = if excess == 0 { 0 } else { @floors.size + excess }
+  expect @game.respond("floor {floor}")
+    == "There's no floor {floor}. They run from 1 to {@floors.size}."
 }
 
 fn Referee.play_one(edit self, edit rng: random.Rng) {
   bobbin = rng.below(@floor().reaches.size)
   near = letters_of(@floor().reaches[bobbin]).filter(_ => rng.below(3) > 0).join("")
   any_bells = letters_of("ABCDEFGH").filter(_ => rng.below(3) == 0).join("")
-  match rng.below(34) {
+  match rng.below(36) {
     0..=7 if not near.is_empty() => @tie("tie {bobbin + 1} {near}", bobbin, near)
     8 if not any_bells.is_empty() => @tie("tie {bobbin + 1} {any_bells}", bobbin, any_bells)
     9 if not any_bells.is_empty() => {
@@ -255,27 +281,19 @@ fn Referee.play_one(edit self, edit rng: random.Rng) {
     20 => @guess(@alarm?.culprit else bobbin)
     21 => @list_floors()
     22..=24 => @ask_choices(bobbin)
-    25 => @ask_hint()
+    25 => _ = @ask_hint()
     // There are only twenty of these, so that some are asked for twice.
     26 | 27 => {
       shapes = all_shapes().filter(shape => shape.bobbins == 8 and shape.bells > 4)
       @draw(Request { shape: shapes[rng.below(shapes.size)], pattern: 1 + rng.below(2) })
     }
     28..=31 => @fill()
+    32 => @follow_hint()
+    33 => @miscount(rng.below(5))
     else => {
       // None of these changes anything, as the next `show` will tell.
-      idle: List<Text> = [
-        "choices 0",
-        "help",
-        "guess 0",
-        "guess 21",
-        "floor {@floors.size + 1}",
-        "tie",
-        "fill 1",
-        "draw 9",
-        "draw 9 9",
-      ]
-      _ = @game.respond(idle[rng.below(idle.size)])
+      idle = ["help", "guess 21", "tie", "tie 1", "fill 1", "draw 9", "draw 9 9"]
+      expect not @game.respond(idle[rng.below(idle.size)]).is_empty()
     }
   }
 }
