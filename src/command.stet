@@ -1,6 +1,7 @@
 // Reads a line that the player typed.
 import ./bells { Bells }
-import ./request { Grade, Kind, Shape }
+import ./floor { Kind }
+import ./request { Grade, Shape }
 
 // The numbers are as the player typed them, and may not stand for any bobbin or floor.
 pub type Command =

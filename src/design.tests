@@ -1,6 +1,6 @@
 import ./helpers { bells_of, tied_as }
 
-fn small_floor() -> Floor { Floor.new("Test", "", false, [1, 2, 0], "AB AB ABC") }
+fn small_floor() -> Floor { Floor.new("Test", "", :sound, [1, 2, 0], "AB AB ABC") }
 
 test "a tie replaces the bobbin's cords, and frees the bells that it leaves" {
   var design = tied_as(small_floor(), "A B -")

@@ -37,10 +37,9 @@ pub fn draw(request: Request) -> Drawn {
 // Picks ties that pass, or returns none if the combinations run out. No tie has a cord to spare,
 // since taking that off would make a second solution.
 fn pick_ties(shape: Shape, edit rng: random.Rng) -> List<Bells>? {
-  may_stick = shape.kind.may_stick
   var free = List.filled_by(1 << shape.bells, bits => Bells { bits: u8(bits) })
   var ties = List<Bells>(), idle = free[free.size - 1]
-  free.retain(bells => mix_up(bells, no_bells, may_stick) is none)
+  free.retain(bells => mix_up(bells, no_bells, shape.kind) is none)
   for _ in 0..shape.bobbins {
     lean = free.filter(bells => not free.any(part => part != bells and part.is_within(bells)))
 
@@ -52,7 +51,7 @@ fn pick_ties(shape: Shape, edit rng: random.Rng) -> List<Bells>? {
     picked = pool[rng.below(pool.size)]
     ties.push(picked)
     idle = idle.without(picked)
-    free.retain(bells => mix_up(bells, picked, may_stick) is none)
+    free.retain(bells => mix_up(bells, picked, shape.kind) is none)
   }
 
   rng.shuffle(edit ties)
@@ -64,7 +63,7 @@ fn snug_floor(request: Request, ties: [Bells]) -> Floor {
   Floor {
     name: view.pattern_name(request),
     advice: view.pattern_advice(request),
-    may_stick: request.shape.kind.may_stick,
+    kind: request.shape.kind,
     limits: List.filled_by(request.shape.bells, bell => ties.count(tied => tied.has(bell))),
     reaches: copy ties,
   }

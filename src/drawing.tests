@@ -7,7 +7,7 @@ fn expect_good_puzzle(shape: Shape, pattern: Int) {
   floor = ModelFloor(draw(Request { shape, pattern }).solution.floor)
   bells = "ABCDEFGH"[..shape.bells]
   expect floor.reaches.size == shape.bobbins and floor.limits.size == shape.bells
-  expect floor.may_stick == (shape.kind is :rusty)
+  expect floor.kind == shape.kind
   expect letters_of(floor.reaches.join("")).all(bell => bells.contains(bell))
 
   solutions = floor.solutions()

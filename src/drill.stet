@@ -29,7 +29,7 @@ pub fn stage(design: Design, edit rng: random.Rng, revealed: Bobbin? = none) -> 
 
   // A stuck bell is the point of the harder floors, so it's usually one that should have rung.
   var fault = Fault.all_ring
-  if design.floor.may_stick and rng.below(4) > 0 {
+  if design.floor.kind.may_stick and rng.below(4) > 0 {
     fault = :stuck(rng.choice(design.ties[bobbin].list()) else panic("every bobbin is tied"))
   }
 
@@ -50,9 +50,9 @@ pub fn Drill.accepts(self, guess: Bobbin) -> Bool {
 
   // Nobody is marked wrong for a bobbin that could have rung that way, or right for one that
   // couldn't.
-  claim result == (explain(@design.ties[guess], @heard(), @design.floor.may_stick) is not none)
+  claim result == (explain(@design.ties[guess], @heard(), @design.floor.kind) is not none)
 
-  spec reason = explain(@design.ties[guess], @heard(), @design.floor.may_stick)
+  spec reason = explain(@design.ties[guess], @heard(), @design.floor.kind)
   prove if reason is some(fault) { can_happen(@design, Break { bobbin: guess, fault }) }
 
   guess == @snap.bobbin

@@ -4,10 +4,16 @@ import ./bells { Bell, Bells, max_bells }
 // A bobbin's place on its floor, counted from 0. Players count from 1.
 pub type Bobbin = Size
 
+// What a floor's bells are like. Any one of a rusty floor's may stick, and stay silent.
+pub table Kind | title: Str | may_stick: Bool | fewest_bells: Int {
+  sound        | "Sound"    | false           | 3
+  rusty        | "Rusty"    | true            | 6
+}
+
 pub data Floor {
   name: Text,
   advice: Text,
-  may_stick: Bool,       // whether any one bell may stay silent
+  kind: Kind,
   limits: List<Size>,    // the most cords that each bell can carry
   reaches: List<Bells>,  // the bells that each bobbin can be tied to
 } where limits.size <= max_bells, reaches.size > 0
@@ -21,15 +27,15 @@ pub fn Floor.limit(self, bell: Bell) -> Size {
 
 // The name and the advice are no part of the puzzle.
 pub fn Floor.is_same_puzzle(self, other: Floor) -> Bool {
-  @may_stick == other.may_stick and @limits == other.limits and @reaches == other.reaches
+  @kind == other.kind and @limits == other.limits and @reaches == other.reaches
 }
 
 // Builds a floor from reaches that are written as in "AB BC ABC".
-pub fn Floor.new(name: Str, advice: Str, may_stick: Bool, limits: [Size], reaches: Str) -> Floor {
+pub fn Floor.new(name: Str, advice: Str, kind: Kind, limits: [Size], reaches: Str) -> Floor {
   Floor {
     name,
     advice,
-    may_stick,
+    kind,
     limits: copy limits,
     reaches: reaches.words().map(word => Bells.parse(word) else panic("a reach names only bells")),
   }

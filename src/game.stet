@@ -39,12 +39,7 @@ fn Progress.shape(self) -> Shape {
   if @drawn is some(drawn) { return drawn.request.shape }
 
   floor = @design.floor
-  Shape {
-    bobbins: floor.bobbin_count(),
-    bells: floor.limits.size,
-    kind: if floor.may_stick { :rusty } else { :sound },
-    grade: :easy,
-  }
+  Shape { bobbins: floor.bobbin_count(), bells: floor.limits.size, kind: floor.kind, grade: :easy }
 }
 
 pub type Game {
@@ -140,7 +135,7 @@ spec fn draws_as_asked(before: Game, after: Game, shape: Shape, pattern: Int?) -
 spec fn is_repeat(game: Game, floor: Floor) -> Bool {
   any progress in game.floors {
     had = progress.design.floor
-    had.may_stick == floor.may_stick and had.reaches == floor.reaches and had.limits == floor.limits
+    had.kind == floor.kind and had.reaches == floor.reaches and had.limits == floor.limits
   }
 }
 

@@ -1,3 +1,4 @@
+import ./floor { Kind }
 import ./helpers { all_shapes, chart_in, pattern_in, peal_in, tied_as, ties_of, written }
 import ./model { model_culprit, model_designs }
 
@@ -113,7 +114,7 @@ test "a design with no flaws passes" {
 
 // Works out the answer as a player would, from the printed ringing and the cords.
 fn Game.culprit(self, reply: Str) -> Int {
-  1 + model_culprit(ties_of(@design()), @design().floor.may_stick, peal_in(reply))
+  1 + model_culprit(ties_of(@design()), @design().floor.kind, peal_in(reply))
 }
 
 test "a right answer clears the floor, and leads to the next" (seed: Int) {
@@ -315,7 +316,7 @@ test "fill doesn't name a bobbin that had two choices" {
 
 // Some of these fills leave three bobbins without room.
 test "the reply to fill is the model's, for every design on a crowded floor" {
-  floor = Floor("Test", "", each(false, true), [2, each(1, 2), 2], "AB BC ABC B BC AB")
+  floor = Floor("Test", "", each(Kind.all), [2, each(1, 2), 2], "AB BC ABC B BC AB")
   var game = Game(1)
   for model in model_designs(floor) {
     game.floors[0] = Progress { design: tied_as(floor, written(model.ties)) }
@@ -577,7 +578,7 @@ test "one of the mill's floors is a repeat if its kind, reaches and limits are a
   first = scout.play("draw 8 6")
   var floor = Floor { ..scout.design().floor, name: "Test", advice: "" }
   difference = each("none", "kind", "reach", "limit")
-  if difference == "kind" { floor.may_stick = true }
+  if difference == "kind" { floor.kind = :rusty }
   if difference == "reach" { floor.reaches[7] = Bells { bits: floor.reaches[7].bits ^ 1 } }
   if difference == "limit" { floor.limits[5] += 1 }
 
@@ -587,7 +588,7 @@ test "one of the mill's floors is a repeat if its kind, reaches and limits are a
 
 test "a pattern that the player gives is never passed over" {
   var game = Game(1)
-  chart = view.chart(Design(Floor("", "", false, [2, 2, 1], "B ABC A AB")))
+  chart = view.chart(Design(Floor("", "", :sound, [2, 2, 1], "B ABC A AB")))
   for (number, pattern) in [(9, 1), (10, 25)] {
     shown = game.play("draw 4 3 {pattern}")
     expect shown.starts_with("Floor {number}, Pattern {pattern}:") and chart_in(shown) == chart

@@ -53,7 +53,7 @@ pub spec fn is_as_asked(solution: Design, shape: Shape) -> Bool {
   is_only_solution(solution)
     and solution.floor.reaches.size == shape.bobbins
     and solution.floor.limits.size == shape.bells
-    and solution.floor.may_stick == (shape.kind is :rusty)
+    and solution.floor.kind == shape.kind
     and has_grade(solution, shape.grade)
     and every bell in 0..solution.floor.limits.size {
       solution.ties.count(tied => tied.has(bell)) > 0
@@ -66,7 +66,7 @@ pub fn suits(solution: Design, shape: Shape) -> Bool {
 
   floor = solution.floor
   if floor.bobbin_count() != shape.bobbins or floor.limits.size != shape.bells { return false }
-  if floor.may_stick != shape.kind.may_stick { return false }
+  if floor.kind != shape.kind { return false }
   for bell in 0..floor.limits.size {
     if solution.load(bell) == 0 { return false }
   }

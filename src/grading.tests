@@ -4,7 +4,7 @@ import ./model { ModelFloor }
 import ./solver { finish }
 
 fn sound_design(limits: [Size], reaches: Str, ties: Str) -> Design {
-  tied_as(Floor("Test", "", false, limits, reaches), ties)
+  tied_as(Floor("Test", "", :sound, limits, reaches), ties)
 }
 
 const four_by_three = Shape { bobbins: 4, bells: 3 }
@@ -36,7 +36,7 @@ test "a hard floor has one solution, and forces no more than half of its ties" {
   twofold = sound_design([2, 2, 1, 1, 1], "A B E ABC BD ABC", "A B E C D AB")
   expect is_hard(twofold.floor) and not suits(twofold, hard)
 
-  between = Floor("Test", "", false, [2, 2, 1, 1, 1], "A B E AC D ABC")
+  between = Floor("Test", "", :sound, [2, 2, 1, 1, 1], "A B E AC D ABC")
   expect not is_hard(between) and not is_easy(between)
 }
 

@@ -2,8 +2,8 @@
 // right is left to model.tests.
 import ./bells { Bells, no_bells }
 import ./design { Design }
-import ./floor { Floor }
-import ./request { Kind, Shape }
+import ./floor { Floor, Kind }
+import ./request { Shape }
 
 pub fn bells_of(letters: Str) -> Bells { Bells.parse(letters) else panic("not bells: {letters}") }
 
@@ -26,9 +26,9 @@ pub fn written(ties: [Text]) -> Text {
 pub fn ties_of(design: Design) -> List<Text> { design.ties.map(tied => "{tied}") }
 
 // A design on a floor where reach and limits rule nothing out.
-pub fn free_design(ties: Str, may_stick: Bool) -> Design {
+pub fn free_design(ties: Str, kind: Kind) -> Design {
   count = ties.words().count()
-  tied_as(Floor.new("Test", "", may_stick, List.filled(8, count), "ABCDEFGH ".repeat(count)), ties)
+  tied_as(Floor.new("Test", "", kind, List.filled(8, count), "ABCDEFGH ".repeat(count)), ties)
 }
 
 // Every size, kind and grade that can be drawn, from the owner's table for 3 to 8 bells.

@@ -1,6 +1,6 @@
 import random
 import ./drawing
-import ./floor { Floor }
+import ./floor { Floor, Kind }
 import ./helpers { all_shapes, bells_of, tied_as, ties_of }
 import ./mill
 import ./model { ModelFloor, model_passes }
@@ -8,7 +8,7 @@ import ./request { Request }
 import ./view
 
 test "a hint builds on the player's cords, and undoes them only at a dead end" {
-  floor = Floor("Test", "", false, [2, 2], "AB AB A")
+  floor = Floor("Test", "", :sound, [2, 2], "AB AB A")
   expect hint(tied_as(floor, "AB - -")) == :tie(2, bells_of("A"))
   expect hint(tied_as(floor, "AB - A")) == :tie(1, bells_of("B"))
   expect hint(tied_as(floor, "AB B A")) == :ready
@@ -36,12 +36,12 @@ test "following the hints leads from any tangle to a pass" (level: u8, tangle: L
     }
   }
 
-  expect model_passes(ties_of(design), floor.may_stick)
+  expect model_passes(ties_of(design), floor.kind)
 }
 
 // Four bobbins and five bells. Bells that may stick call for more cords and a longer reach.
-fn small_floor(edit rng: random.Rng, may_stick: Bool) -> Floor {
-  extra = if may_stick { 1 } else { 0 }
+fn small_floor(edit rng: random.Rng, kind: Kind) -> Floor {
+  extra = if kind is :rusty { 1 } else { 0 }
   var limits = List<Size>(), reaches = List<Bells>()
   for _ in 0..5 { limits.push(rng.between(1, 2) + extra) }
   for _ in 0..4 {
@@ -49,7 +49,7 @@ fn small_floor(edit rng: random.Rng, may_stick: Bool) -> Floor {
     reaches.push(bells_of(reach.join("")))
   }
 
-  Floor { name: "Test", advice: "", may_stick, limits, reaches }
+  Floor { name: "Test", advice: "", kind, limits, reaches }
 }
 
 // Whether the solution has the same ties, apart from untied bobbins.
@@ -114,10 +114,10 @@ fn some_of(edit rng: random.Rng, bells: Bells) -> Bells {
 
 test "hints and finishing agree with a list of all a small floor's solutions" (
   seed: Int,
-  may_stick: Bool,
+  kind: Kind,
 ) {
   var rng = random.new(seed)
-  floor = small_floor(edit rng, may_stick)
+  floor = small_floor(edit rng, kind)
   solutions = ModelFloor(floor).solutions()
   var design = Design(floor)
   expect (solver.finish(design, []) is none) == solutions.is_empty()
@@ -145,10 +145,10 @@ test "hints and finishing agree with a list of all a small floor's solutions" (
 }
 
 test "most of the small floors can be solved, so that their hints are tried" {
-  may_stick = each(false, true)
+  kind = each(Kind.all)
   var rng = random.new(1), solvable = 0
   for _ in 0..100 {
-    if not ModelFloor(small_floor(edit rng, may_stick)).solutions().is_empty() { solvable += 1 }
+    if not ModelFloor(small_floor(edit rng, kind)).solutions().is_empty() { solvable += 1 }
   }
 
   expect solvable > 50

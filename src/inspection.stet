@@ -8,7 +8,7 @@ import ./ringing { Fault, explain, mix_up, ringing }
 pub data Break { bobbin: Bobbin, fault: Fault }
 
 pub spec fn can_happen(design: Design, snap: Break) -> Bool {
-  snap.bobbin < design.ties.size and snap.fault.is_possible(design.floor.may_stick)
+  snap.bobbin < design.ties.size and snap.fault.is_possible(design.floor.kind)
 }
 
 pub fn sound_of(design: Design, snap: Break) -> Bells {
@@ -132,7 +132,7 @@ fn silence(design: Design, bobbin: Bobbin) -> Flaw? {
 
   claim (result is not none) == can_go_unheard(design, bobbin)
 
-  fault = try explain(design.ties[bobbin], no_bells, design.floor.may_stick)
+  fault = try explain(design.ties[bobbin], no_bells, design.floor.kind)
   :unheard(Break { bobbin, fault })
 }
 
@@ -143,6 +143,6 @@ fn likeness(design: Design, first: Bobbin, second: Bobbin) -> Flaw? {
 
   // With no bell in common they can only share silence, which is reported for each of them.
   if design.ties[first].shared_with(design.ties[second]).is_empty() { return none }
-  (a, b) = try mix_up(design.ties[first], design.ties[second], design.floor.may_stick)
+  (a, b) = try mix_up(design.ties[first], design.ties[second], design.floor.kind)
   :alike(Break { bobbin: first, fault: a }, Break { bobbin: second, fault: b })
 }

@@ -7,7 +7,7 @@ test "the model finds as many solutions as a separate solver did" {
 // Whether the rule holds for every two combinations of the floor's bells that are always heard.
 fn holds_for_any_two(floor: ModelFloor, rule: fn(Str, Str) -> Bool) -> Bool {
   heard = combinations_of("ABCDEFGH"[..floor.limits.size])
-    .filter(tied => model_passes([tied], floor.may_stick))
+    .filter(tied => model_passes([tied], floor.kind))
   heard.all(first => heard.all(second => rule(first, second)))
 }
 
@@ -25,8 +25,8 @@ fn is_true(sentence: Str, floor: ModelFloor) -> Bool {
   room = floor.limits.sum()
   match sentence {
     "Give each bobbin a combination of its own" =>
-      holds_for_any_two(floor, (a, b) => model_passes([a, b], floor.may_stick) == (a != b))
-    "Two bells together count as a new sound" => model_passes(["A", "B", "AB"], floor.may_stick)
+      holds_for_any_two(floor, (a, b) => model_passes([a, b], floor.kind) == (a != b))
+    "Two bells together count as a new sound" => model_passes(["A", "B", "AB"], floor.kind)
     "Three bells make only seven combinations" => bells == 3
     "Start with the bobbins that have the least reach" => {
       least = floor.reaches.find_min_by(reach => reach.size) else panic("no bobbins")
@@ -37,22 +37,17 @@ fn is_true(sentence: Str, floor: ModelFloor) -> Bool {
       bobbins == 10 and needed == 16 and room == 17
     "Eighteen bobbins share five bells" => bobbins == 18 and bells == 5
     "Every cord that you waste will be missed at the far end" => needed == room
-    "Rust has set in" => floor.may_stick
+    "Rust has set in" => floor.kind is :rusty
     "AB and AC can now both ring just A, and ABC can pass for AB" => ["AB", "AC"].all(
-      tied => model_sounds(tied, floor.may_stick).has("A")
-    ) and model_sounds("ABC", floor.may_stick).has("AB")
+      tied => model_sounds(tied, floor.kind).has("A")
+    ) and model_sounds("ABC", floor.kind).has("AB")
     "Two bobbins are safe together if one of them has two bells that the other lacks" =>
-      holds_for_any_two(
-        floor,
-        (a, b) => extra_bells(a, b) < 2 or model_passes([a, b], floor.may_stick),
-      )
-    "Pairs are cheap, but no two pairs can share a bell" => model_passes(
-      ["AB", "CD"],
-      floor.may_stick,
-    ) and not model_passes(["AB", "AC"], floor.may_stick)
+      holds_for_any_two(floor, (a, b) => extra_bells(a, b) < 2 or model_passes([a, b], floor.kind))
+    "Pairs are cheap, but no two pairs can share a bell" =>
+      model_passes(["AB", "CD"], floor.kind) and not model_passes(["AB", "AC"], floor.kind)
     "Some bobbins will need four" => solutions.all(ties => ties.count(tied => tied.size == 4) > 1)
     "Twenty bobbins, eight rusty bells, and not one cord to spare" =>
-      bobbins == 20 and bells == 8 and floor.may_stick and needed == room
+      bobbins == 20 and bells == 8 and floor.kind is :rusty and needed == room
     else => panic("nothing checks this advice: {sentence}")
   }
 }

@@ -1,23 +1,23 @@
 // A plain model of what the game should print. It works on letters, and calls none of the game's
 // code. `ties` has each bobbin's bells in alphabetical order, and is "" for one that's untied.
-import ./floor { Floor }
+import ./floor { Floor, Kind }
 
 const alphabet = "ABCDEFGH"
 
 // All that might be heard when a bobbin that's tied to these bells snaps.
-pub fn model_sounds(tied: Str, may_stick: Bool) -> List<Text> {
+pub fn model_sounds(tied: Str, kind: Kind) -> List<Text> {
   var sounds: List<Text> = [tied]
-  if may_stick {
+  if kind is :rusty {
     for silent in tied.chars { sounds.push(tied.replace("{silent}", "")) }
   }
 
   sounds
 }
 
-pub fn model_passes(ties: [Text], may_stick: Bool) -> Bool {
+pub fn model_passes(ties: [Text], kind: Kind) -> Bool {
   var heard = Set<Text>()
   for tied in ties {
-    for sound in model_sounds(tied, may_stick) {
+    for sound in model_sounds(tied, kind) {
       if sound.is_empty() or heard.has(sound) { return false }
       heard.add(sound)
     }
@@ -27,18 +27,18 @@ pub fn model_passes(ties: [Text], may_stick: Bool) -> Bool {
 }
 
 // The one bobbin that can ring like that.
-pub fn model_culprit(ties: [Text], may_stick: Bool, heard: Str) -> Size {
-  sounds = ties.map(tied => model_sounds(tied, may_stick))
+pub fn model_culprit(ties: [Text], kind: Kind, heard: Str) -> Size {
+  sounds = ties.map(tied => model_sounds(tied, kind))
   expect sounds.count(its => its.has(heard)) == 1
   sounds.find_where(its => its.has(heard)) else panic("no bobbin can ring {heard}")
 }
 
 // A floor, and the cords that are on it.
-pub data ModelFloor { may_stick: Bool, limits: List<Size>, reaches: List<Text>, ties: List<Text> }
+pub data ModelFloor { kind: Kind, limits: List<Size>, reaches: List<Text>, ties: List<Text> }
 
 pub fn ModelFloor.new(floor: Floor) -> ModelFloor {
   ModelFloor {
-    may_stick: floor.may_stick,
+    kind: floor.kind,
     limits: floor.limits,
     reaches: floor.reaches.map(reach => "{reach}"),
     ties: floor.reaches.map(_ => ""),
@@ -102,11 +102,11 @@ pub fn ModelFloor.refusal(self, bobbin: Size, wanted: Str) -> Text? {
 pub fn ModelFloor.choices(self, bobbin: Size) -> List<Text> {
   var taken: List<Text> = [""]
   for other, tied in @ties {
-    if other != bobbin { taken.append(model_sounds(tied, @may_stick)) }
+    if other != bobbin { taken.append(model_sounds(tied, @kind)) }
   }
 
   combinations_of(@reaches[bobbin])
-    .filter(wanted => not model_sounds(wanted, @may_stick).any(sound => taken.has(sound)))
+    .filter(wanted => not model_sounds(wanted, @kind).any(sound => taken.has(sound)))
     .filter(wanted => @refusal(bobbin, wanted) is none)
     .sorted_by(wanted => (wanted.size, wanted[..]))
 }
@@ -191,9 +191,9 @@ fn ModelFloor.solutions_among(self, options: [List<Text>], settled: [Int]) -> Li
   var found = List<List<Text>>()
   for wanted in options[next] {
     ties = settled.map(bobbin => options[bobbin][0]) + [wanted]
-    if not model_passes(ties, @may_stick) or not @carries(ties) { continue }
+    if not model_passes(ties, @kind) or not @carries(ties) { continue }
 
-    var left = options.map(its => its.filter(other => model_passes([wanted, other], @may_stick)))
+    var left = options.map(its => its.filter(other => model_passes([wanted, other], @kind)))
     left[next] = [wanted]
     found.append(@solutions_among(left, settled + [next]))
   }
@@ -275,8 +275,8 @@ pub fn model_break(ties: [Text], bobbin: Size, sound: Str) -> Text {
   "{bobbin + 1}"
 }
 
-pub fn model_rejection(ties: [Text], may_stick: Bool) -> Text {
-  sounds = ties.map(tied => model_sounds(tied, may_stick))
+pub fn model_rejection(ties: [Text], kind: Kind) -> Text {
+  sounds = ties.map(tied => model_sounds(tied, kind))
   var text = "The design is rejected.", untied = List<Text>()
   for a, mine in sounds {
     if ties[a].is_empty() {

@@ -1,12 +1,8 @@
 // What a player can ask `draw` for.
+import ./floor { Kind }
 
 pub const max_pattern = 999_999
 pub const fewest_hard_bells = 5
-
-pub table Kind | title: Str | may_stick: Bool | fewest_bells: Int {
-  sound        | "Sound"    | false           | 3
-  rusty        | "Rusty"    | true            | 6
-}
 
 pub type Grade = easy | hard
 

@@ -1,10 +1,11 @@
 // What's heard when a thread snaps, and what can be told from it.
 import ./bells { Bell, Bells }
+import ./floor { Kind }
 
 // The state of the bells at a break. At most one is stuck.
 pub type Fault = all_ring | stuck(Bell)
 
-pub fn Fault.is_possible(self, may_stick: Bool) -> Bool { may_stick or self is :all_ring }
+pub fn Fault.is_possible(self, kind: Kind) -> Bool { kind is :rusty or self is :all_ring }
 
 // The bells that ring when a bobbin that's tied to `tied` snaps.
 pub fn ringing(tied: Bells, fault: Fault) -> Bells {
@@ -20,40 +21,34 @@ pub fn ringing(tied: Bells, fault: Fault) -> Bells {
 
 // Finds a fault under which a bobbin that's tied to `tied` would ring exactly `heard`. It blames a
 // stuck bell only if it has to.
-pub fn explain(tied: Bells, heard: Bells, may_stick: Bool) -> Fault? {
-  claim if result is some(fault) {
-    fault.is_possible(may_stick) and ringing(tied, fault) == heard
-  }
+pub fn explain(tied: Bells, heard: Bells, kind: Kind) -> Fault? {
+  claim if result is some(fault) { fault.is_possible(kind) and ringing(tied, fault) == heard }
 
   claim if result is none {
     every fault: Fault {
-      if fault.is_possible(may_stick) { ringing(tied, fault) != heard }
+      if fault.is_possible(kind) { ringing(tied, fault) != heard }
     }
   }
 
   if tied == heard { return :all_ring }
-  if not may_stick or not heard.is_within(tied) { return none }
+  if not kind.may_stick or not heard.is_within(tied) { return none }
   :stuck(try tied.without(heard).single())
 }
 
 // Finds a fault for each of two bobbins that makes them ring alike. Whoever listens doesn't know
 // which bell is stuck, so the two faults may differ.
-pub fn mix_up(first: Bells, second: Bells, may_stick: Bool) -> (Fault, Fault)? {
+pub fn mix_up(first: Bells, second: Bells, kind: Kind) -> (Fault, Fault)? {
   claim if result is some((a, b)) {
-    a.is_possible(may_stick)
-      and b.is_possible(may_stick)
-      and ringing(first, a) == ringing(second, b)
+    a.is_possible(kind) and b.is_possible(kind) and ringing(first, a) == ringing(second, b)
   }
 
   claim if result is none {
     every a: Fault, b: Fault {
-      if a.is_possible(may_stick) and b.is_possible(may_stick) {
-        ringing(first, a) != ringing(second, b)
-      }
+      if a.is_possible(kind) and b.is_possible(kind) { ringing(first, a) != ringing(second, b) }
     }
   }
 
   // If they can ring alike at all, then each can ring just the bells that they share.
   shared = first.shared_with(second)
-  (try explain(first, shared, may_stick), try explain(second, shared, may_stick))
+  (try explain(first, shared, kind), try explain(second, shared, kind))
 }

@@ -1,36 +1,34 @@
 // Finishes a design that the player has begun.
 import ./bells { Bell, Bells, no_bells }
 import ./design { Design }
-import ./floor { Bobbin, Floor }
+import ./floor { Bobbin, Floor, Kind }
 import ./inspection { Break, can_happen, inspect, is_reliable, sound_of }
 import ./ringing { Fault, explain, mix_up, ringing }
 
 // Whether the bobbin can be tied to these bells, and would then always be heard and never be
 // mistaken for another bobbin that's tied.
 pub spec fn is_choice(design: Design, bobbin: Bobbin, wanted: Bells) -> Bool {
-  may_stick = design.floor.may_stick
+  kind = design.floor.kind
   bobbin < design.ties.size
     and wanted.is_within(design.floor.reaches[bobbin])
     and (every bell: Bell {
       if wanted.has(bell) { design.has_room(bobbin, bell) }
     })
-    and is_always_heard(wanted, may_stick)
+    and is_always_heard(wanted, kind)
     and every other, tied in design.ties {
-      if other != bobbin { never_ring_alike(wanted, tied, may_stick) }
+      if other != bobbin { never_ring_alike(wanted, tied, kind) }
     }
 }
 
-pub spec fn is_always_heard(tied: Bells, may_stick: Bool) -> Bool {
+pub spec fn is_always_heard(tied: Bells, kind: Kind) -> Bool {
   every fault: Fault {
-    if fault.is_possible(may_stick) { ringing(tied, fault) != no_bells }
+    if fault.is_possible(kind) { ringing(tied, fault) != no_bells }
   }
 }
 
-pub spec fn never_ring_alike(first: Bells, second: Bells, may_stick: Bool) -> Bool {
+pub spec fn never_ring_alike(first: Bells, second: Bells, kind: Kind) -> Bool {
   every a: Fault, b: Fault {
-    if a.is_possible(may_stick) and b.is_possible(may_stick) {
-      ringing(first, a) != ringing(second, b)
-    }
+    if a.is_possible(kind) and b.is_possible(kind) { ringing(first, a) != ringing(second, b) }
   }
 }
 
@@ -39,10 +37,10 @@ pub fn fits(design: Design, bobbin: Bobbin, wanted: Bells) -> Bool {
 
   claim result == is_choice(design, bobbin, wanted)
 
-  may_stick = design.floor.may_stick
-  if explain(wanted, no_bells, may_stick) is not none { return false }
+  kind = design.floor.kind
+  if explain(wanted, no_bells, kind) is not none { return false }
   for other, tied in design.ties {
-    if other != bobbin and mix_up(wanted, tied, may_stick) is not none { return false }
+    if other != bobbin and mix_up(wanted, tied, kind) is not none { return false }
   }
 
   design.refusal(bobbin, wanted) is none
@@ -216,12 +214,12 @@ pub proof fn passing_tie_is_choice(passing: Design, design: Design, bobbin: Bobb
   claim is_choice(design, bobbin, passing.ties[bobbin])
 
   wanted = passing.ties[bobbin]
-  may_stick = design.floor.may_stick
+  kind = design.floor.kind
   passing_tie_is_allowed(passing, design, bobbin)
 
   prove every other, tied in passing.ties {
     every fault: Fault {
-      if fault.is_possible(may_stick) {
+      if fault.is_possible(kind) {
         can_happen(passing, Break { bobbin: other, fault })
           and sound_of(passing, Break { bobbin: other, fault }) == ringing(tied, fault)
           and ringing(tied, fault) != no_bells
@@ -230,7 +228,7 @@ pub proof fn passing_tie_is_choice(passing: Design, design: Design, bobbin: Bobb
   }
 
   prove every other, tied in passing.ties {
-    if other != bobbin { never_ring_alike(wanted, tied, may_stick) }
+    if other != bobbin { never_ring_alike(wanted, tied, kind) }
   }
 }
 

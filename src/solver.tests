@@ -4,22 +4,22 @@ import ./mill
 import ./model { model_passes }
 
 test "choices leave out what's too far, too heavy, too quiet or too like another bobbin" {
-  sound = Floor("Test", "", false, [2, 1, 2], "AB ABC")
+  sound = Floor("Test", "", :sound, [2, 1, 2], "AB ABC")
   expect "{choices(tied_as(sound, "A -"), 1)}" == "[B, C, AB, AC, BC, ABC]"
   expect "{choices(tied_as(sound, "B C"), 1)}" == "[A, C, AC]"
 
-  rusty = Floor("Test", "", true, [2, 2, 2, 2], "AB ABCD")
+  rusty = Floor("Test", "", :rusty, [2, 2, 2, 2], "AB ABCD")
   expect "{choices(tied_as(rusty, "AB -"), 1)}" == "[CD, ACD, BCD, ABCD]"
 }
 
 test "finishing keeps the player's cords, or else gives up" {
-  floor = Floor("Test", "", false, [2, 2], "AB AB A")
+  floor = Floor("Test", "", :sound, [2, 2], "AB AB A")
   expect "{finish(tied_as(floor, "AB - -"), [])?.ties else []}" == "[AB, B, A]"
   expect finish(tied_as(floor, "A - -"), []) is none
 }
 
 test "finishing adds to the cords that it's told to keep, but not to a bobbin that's tied" {
-  floor = Floor("Test", "", false, [2, 2], "AB AB A")
+  floor = Floor("Test", "", :sound, [2, 2], "AB AB A")
   a = bells_of("A")
   expect "{finish(Design(floor), [a])?.ties else []}" == "[AB, B, A]"
   expect "{finish(Design(floor), [no_bells, a])?.ties else []}" == "[B, AB, A]"
@@ -30,7 +30,7 @@ test "finishing adds to the cords that it's told to keep, but not to a bobbin th
 test "every floor can be solved" {
   floor = mill.floors[each(0..mill.floors.size)]
   solved = finish(Design(floor), []) else panic("{floor.name} has no solution")
-  expect model_passes(ties_of(solved), floor.may_stick)
+  expect model_passes(ties_of(solved), floor.kind)
 }
 
 test "every floor has more bobbins than bells, and they reach only its own bells" {

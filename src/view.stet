@@ -91,7 +91,7 @@ fn named_bobbins(bobbins: [Bobbin]) -> Text {
 }
 
 fn summary(floor: Floor) -> Text {
-  bells = if floor.may_stick { "bells, any one of which may stick" } else { "sound bells" }
+  bells = if floor.kind.may_stick { "bells, any one of which may stick" } else { "sound bells" }
   "{floor.bobbin_count()} bobbins, {floor.limits.size} {bells}"
 }
 

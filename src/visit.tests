@@ -69,7 +69,7 @@ fn Referee.retie(edit self, take ties: List<Text>) {
 // Reads the new break that a reply ends with.
 fn Referee.listen(edit self, reply: Str) -> Alarm {
   heard = peal_in(reply)
-  alarm = Alarm { heard, culprit: model_culprit(@floor().ties, @floor().may_stick, heard) }
+  alarm = Alarm { heard, culprit: model_culprit(@floor().ties, @floor().kind, heard) }
   @alarm = alarm
   alarm
 }
@@ -122,11 +122,11 @@ fn Referee.solve(edit self) {
 
 fn Referee.check(edit self) {
   reply = @game.respond("check")
-  if model_passes(@floor().ties, @floor().may_stick) {
+  if model_passes(@floor().ties, @floor().kind) {
     alarm = if @alarm is some(waiting) { waiting } else { @listen(reply) }
     expect reply == "{view.passed}\n\n{alarm.words()}"
   } else {
-    expect reply == model_rejection(@floor().ties, @floor().may_stick)
+    expect reply == model_rejection(@floor().ties, @floor().kind)
   }
 }
 
@@ -233,7 +233,7 @@ fn Referee.ask_hint(edit self) -> (Size, Text)? {
     }
     else => {
       expect reply == `The overseer has nothing to add. Type "check".`
-      expect model_passes(ties, @floor().may_stick)
+      expect model_passes(ties, @floor().kind)
       none
     }
   }
