@@ -50,6 +50,9 @@ pub type Game {
   pattern_rng: random.Rng,
   pub readonly is_over: Bool = false,
 } where level < floors.size
+  // The mill's own floors come first, and all the rest are drawn.
+  claim @floors.size >= mill.floors.size
+    and every level, progress in @floors { (progress.drawn is none) == (level < mill.floors.size) }
   // A staged break is always about the cords that the player sees.
   claim if @drill is some(staged) { staged.design == @floors[@level].design }
   // Nothing changes a floor's reaches or limits, or whether its bells may stick.
@@ -455,7 +458,7 @@ fn Game.guess(edit self, bobbin: Bobbin) -> Text {
 // From one of the mill's own floors, goes up to the next of them that isn't cleared, starting again
 // from the bottom if need be.
 fn Game.move_on(edit self) -> Text {
-  if @level >= mill.floors.size { return view.offer_to_draw }
+  if @floors[@level].drawn is not none { return view.offer_to_draw }
 
   for step in 1..mill.floors.size {
     level = (@level + step) % mill.floors.size
