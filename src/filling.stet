@@ -1,10 +1,10 @@
 // Ties the bobbins that have just one choice.
 import ./bells { Bell, Bells, no_bells }
+import ./choosing { choices, is_forced, passing_tie_is_choice }
 import ./design { Design }
 import ./floor { Bobbin }
-import ./grading { is_forced }
 import ./ringing { ringing }
-import ./solver { choices, completes, passing_tie_is_choice }
+import ./solutions { completes }
 
 // The bobbin is as it was, or else it was untied and now has the one choice that it had.
 pub spec fn is_kept_or_forced(before: Design, after: Design, bobbin: Bobbin) -> Bool {

@@ -1,6 +1,7 @@
 // A visit to the mill: takes the player's lines, and returns the replies.
 import random
 import ./bells { Bells, no_bells }
+import ./choosing
 import ./command { Command }
 import ./design { Design, Refusal }
 import ./drawing { Drawn }
@@ -11,7 +12,6 @@ import ./hints
 import ./inspection { Break, can_happen, inspect, is_reliable }
 import ./mill
 import ./request { Request, Shape, max_pattern, objection }
-import ./solver
 import ./view
 
 // The most patterns that one `draw` tries, since a small size can run out of puzzles.
@@ -273,7 +273,7 @@ fn Game.obey(edit self, typed: Command) -> Text {
     :guess(number) => @guess(@bobbin(number))
     :choices(number) => {
       bobbin = @bobbin(number)
-      view.choices(bobbin, solver.choices(@design(), bobbin))
+      view.choices(bobbin, choosing.choices(@design(), bobbin))
     }
     :hint => view.hint(hints.hint(@design(), @floors[@level].drawn?.solution))
     :show => @show()

@@ -1,35 +1,20 @@
 // Judges whether a floor is a good puzzle, and of the shape that was asked for.
 import ./bells { Bell, Bells }
+import ./choosing { choices, is_choice, is_forced, passing_tie_is_choice, tightest }
 import ./design { Design }
 import ./floor { Bobbin, Floor }
 import ./inspection { inspect, is_reliable }
 import ./request { Grade, Shape }
-import ./solver { choices, completes, is_choice, is_only_solution, passing_tie_is_choice, tightest }
+import ./solutions { completes, is_only_solution, is_part_of }
 
 // The most designs, whole or partial, that it may take to rule out a second solution. This keeps
 // drawing quick.
 const max_steps = 150
 
-// The bobbin is untied, and these bells are its one choice.
-pub spec fn is_forced(design: Design, bobbin: Bobbin, bells: Bells) -> Bool {
-  bobbin < design.ties.size
-    and design.ties[bobbin].is_empty()
-    and is_choice(design, bobbin, bells)
-    and every wanted: Bells {
-      if is_choice(design, bobbin, wanted) { wanted == bells }
-    }
-}
-
 // `design` is on the way to the solution, and no tie is forced.
 pub spec fn is_stalled(solution: Design, design: Design) -> Bool {
   completes(solution, design)
     and every bobbin: Bobbin, bells: Bells { not is_forced(design, bobbin, bells) }
-}
-
-// Each bobbin that's tied in `design` has the same bells in `whole`.
-pub spec fn is_part_of(design: Design, whole: Design) -> Bool {
-  design.floor == whole.floor
-    and every bobbin, tied in design.ties { tied.is_empty() or whole.ties[bobbin] == tied }
 }
 
 // A player who makes forced ties can stall on an easy floor only by finishing it. A hard floor

@@ -1,25 +1,16 @@
 // Suggests one step toward a design that passes.
 import ./bells { Bells, no_bells }
+import ./choosing { fits, is_choice, passing_tie_is_allowed, passing_tie_is_choice, tightest }
 import ./design { Design }
 import ./floor { Bobbin }
 import ./inspection { Break, can_happen, is_reliable }
-import ./solver {
-  completes, finish_knowing, fits, is_choice, is_only_if_known, keeps, passing_tie_is_allowed,
-  passing_tie_is_choice, tightest,
-}
+import ./solutions { completes, keeps, keeps_first }
+import ./solver { finish_knowing, is_only_if_known }
 
 // `tie` is for an untied bobbin. `extend` has the whole combination for one that lacks a cord.
 pub type Hint = untie(Bobbin) | extend(Bobbin, Bells) | tie(Bobbin, Bells) | ready
 
-// `passing` passes on the same floor, with the cords that `design` has on its first `count`
-// bobbins, and perhaps more.
-pub spec fn keeps_first(passing: Design, design: Design, count: Int) -> Bool {
-  is_reliable(passing) and passing.floor == design.floor and every bobbin, tied in design.ties {
-    bobbin >= count or tied.is_within(passing.ties[bobbin])
-  }
-}
-
-pub spec fn can_keep_first(design: Design, count: Int) -> Bool {
+pub spec fn can_keep_first(design: Design, count: Size) -> Bool {
   any passing: Design { keeps_first(passing, design, count) }
 }
 
@@ -36,7 +27,7 @@ pub spec fn is_first_mistake(design: Design, bobbin: Bobbin) -> Bool {
 }
 
 // `passing` keeps all the cords, and leaves the tied bobbins among the first `count` as they are.
-pub spec fn leaves_first(passing: Design, design: Design, count: Int) -> Bool {
+pub spec fn leaves_first(passing: Design, design: Design, count: Size) -> Bool {
   keeps_first(passing, design, design.ties.size) and every bobbin, tied in design.ties {
     bobbin >= count or tied.is_empty() or passing.ties[bobbin] == tied
   }

@@ -1,5 +1,11 @@
 import ./model { ModelFloor, combinations_of, letters_of, model_passes, model_sounds }
 
+test "every floor has more bobbins than bells, and they reach only its own bells" {
+  floor = floors[each(0..floors.size)]
+  expect floor.bobbin_count() > floor.limits.size
+  expect floor.reaches.all(reach => reach.list().all(bell => bell < floor.limits.size))
+}
+
 test "the model finds as many solutions as a separate solver did" {
   expect floors.map(floor => ModelFloor(floor).solutions().size) == [20, 4, 9, 8, 2, 1, 1, 1]
 }

@@ -1,5 +1,5 @@
 // What's heard when a thread snaps, and what can be told from it.
-import ./bells { Bell, Bells }
+import ./bells { Bell, Bells, no_bells }
 import ./floor { Kind }
 
 // The state of the bells at a break. At most one is stuck.
@@ -16,6 +16,18 @@ pub fn ringing(tied: Bells, fault: Fault) -> Bells {
   match fault {
     :all_ring => tied
     :stuck(bell) => tied.without(Bells.only(bell))
+  }
+}
+
+pub spec fn is_always_heard(tied: Bells, kind: Kind) -> Bool {
+  every fault: Fault {
+    if fault.is_possible(kind) { ringing(tied, fault) != no_bells }
+  }
+}
+
+pub spec fn never_ring_alike(first: Bells, second: Bells, kind: Kind) -> Bool {
+  every a: Fault, b: Fault {
+    if a.is_possible(kind) and b.is_possible(kind) { ringing(first, a) != ringing(second, b) }
   }
 }
 

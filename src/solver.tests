@@ -3,15 +3,6 @@ import ./helpers { bells_of, tied_as, ties_of }
 import ./mill
 import ./model { model_passes }
 
-test "choices leave out what's too far, too heavy, too quiet or too like another bobbin" {
-  sound = Floor("Test", "", :sound, [2, 1, 2], "AB ABC")
-  expect "{choices(tied_as(sound, "A -"), 1)}" == "[B, C, AB, AC, BC, ABC]"
-  expect "{choices(tied_as(sound, "B C"), 1)}" == "[A, C, AC]"
-
-  rusty = Floor("Test", "", :rusty, [2, 2, 2, 2], "AB ABCD")
-  expect "{choices(tied_as(rusty, "AB -"), 1)}" == "[CD, ACD, BCD, ABCD]"
-}
-
 test "finishing keeps the player's cords, or else gives up" {
   floor = Floor("Test", "", :sound, [2, 2], "AB AB A")
   expect "{finish(tied_as(floor, "AB - -"), [])?.ties else []}" == "[AB, B, A]"
@@ -31,10 +22,4 @@ test "every floor can be solved" {
   floor = mill.floors[each(0..mill.floors.size)]
   solved = finish(Design(floor), []) else panic("{floor.name} has no solution")
   expect model_passes(ties_of(solved), floor.kind)
-}
-
-test "every floor has more bobbins than bells, and they reach only its own bells" {
-  floor = mill.floors[each(0..mill.floors.size)]
-  expect floor.bobbin_count() > floor.limits.size
-  expect floor.reaches.all(reach => reach.list().all(bell => bell < floor.limits.size))
 }
