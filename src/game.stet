@@ -12,6 +12,7 @@ import ./hints
 import ./inspection { Break, can_happen, inspect, is_reliable }
 import ./mill
 import ./request { Request, Shape, max_pattern, objection }
+import ./solver { Solver }
 import ./view
 
 // The most patterns that one `draw` tries, since a small size can run out of puzzles.
@@ -40,6 +41,10 @@ fn Progress.shape(self) -> Shape {
 
   floor = @design.floor
   Shape { bobbins: floor.bobbin_count(), bells: floor.limits.size, kind: floor.kind, grade: :easy }
+}
+
+fn Progress.solver(self) -> Solver {
+  if @drawn is some(drawn) { Solver.by_lookup(drawn.solution) } else { Solver.by_search() }
 }
 
 pub type Game {
@@ -275,7 +280,7 @@ fn Game.obey(edit self, typed: Command) -> Text {
       bobbin = @bobbin(number)
       view.choices(bobbin, choosing.choices(@design(), bobbin))
     }
-    :hint => view.hint(hints.hint(@design(), @floors[@level].drawn?.solution))
+    :hint => view.hint(hints.hint(@design(), @floors[@level].solver()))
     :show => @show()
     :list_floors => @list_floors()
     :go_to(number) => @go_to(index_of("floor", number, @floors.size))

@@ -185,7 +185,10 @@ test "a hint unties the first bobbin whose cords can't be kept along with those 
 
 // Follows the hints from no cords, and returns the reply to the right guess.
 fn Game.win(edit self) -> Text {
-  while hints.hint(@design()) is :tie(bobbin, bells) { _ = @play("{bobbin + 1} {bells}") }
+  while hints.hint(@design(), Solver.by_search()) is :tie(bobbin, bells) {
+    _ = @play("{bobbin + 1} {bells}")
+  }
+
   answer = @culprit(@play("check"))
   @play("{answer}")
 }
@@ -343,7 +346,7 @@ test "the help warns that fill takes a partly tied bobbin as finished" {
 
 // Types what a hint would say to, and returns the reply.
 fn Game.follow_hint(edit self) -> Text {
-  match hints.hint(@design()) {
+  match hints.hint(@design(), Solver.by_search()) {
     :untie(bobbin) => @play("untie {bobbin + 1}")
     :extend(bobbin, bells) | :tie(bobbin, bells) => @play("tie {bobbin + 1} {bells}")
     :ready => @play("check")

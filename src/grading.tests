@@ -1,7 +1,7 @@
 import ./helpers { tied_as }
 import ./mill
 import ./model { ModelFloor }
-import ./solver { finish }
+import ./solver { search }
 
 fn sound_design(limits: [Size], reaches: Str, ties: Str) -> Design {
   tied_as(Floor("Test", "", :sound, limits, reaches), ties)
@@ -42,7 +42,7 @@ test "a hard floor has one solution, and forces no more than half of its ties" {
 
 test "a second solution is found on just those of the mill's floors that have one" {
   floor = mill.floors[each(0..mill.floors.size)]
-  solution = finish(Design(floor), []) else panic("no solution")
+  solution = search(Design(floor), []) else panic("no solution")
   var steps: Size = 10_000  // The Great Hall takes more than a drawn floor may.
   expect leads_only_to(solution, Design(floor), edit steps)
     == (ModelFloor(floor).solutions().size == 1)

@@ -5,7 +5,7 @@ import ./design { Design }
 import ./floor { Bobbin }
 import ./inspection { Break, can_happen, is_reliable }
 import ./solutions { completes, keeps, keeps_first }
-import ./solver { finish_knowing, is_only_if_known }
+import ./solver { Solver }
 
 // `tie` is for an untied bobbin. `extend` has the whole combination for one that lacks a cord.
 pub type Hint = untie(Bobbin) | extend(Bobbin, Bells) | tie(Bobbin, Bells) | ready
@@ -56,9 +56,8 @@ pub spec fn is_harmless(design: Design, bobbin: Bobbin, bells: Bells) -> Bool {
     }
 }
 
-// Given the floor's `only` solution, a hint takes no search, whatever the cords.
-pub fn hint(design: Design, only: Design? = none) -> Hint {
-  proved require is_only_if_known(only, design.floor)
+pub fn hint(design: Design, solver: Solver) -> Hint {
+  proved require solver.works_on(design.floor)
 
   // The player is told to untie exactly when no passing design keeps all their cords.
   claim (result is :untie(_)) == not can_keep_all(design)
@@ -91,8 +90,8 @@ pub fn hint(design: Design, only: Design? = none) -> Hint {
     passing_tie_is_allowed(passing, design, bobbin)
   }
 
-  if first_mistake(design, only) is some(bobbin) { return :untie(bobbin) }
-  if first_lack(design, only) is some((bobbin, bells)) { return :extend(bobbin, bells) }
+  if first_mistake(design, solver) is some(bobbin) { return :untie(bobbin) }
+  if first_lack(design, solver) is some((bobbin, bells)) { return :extend(bobbin, bells) }
 
   // The bobbin with the fewest choices is the one that the player could best have worked out.
   (bobbin, _) = tightest(design) else return :ready
@@ -100,16 +99,15 @@ pub fn hint(design: Design, only: Design? = none) -> Hint {
   // That bobbin is untied and its break would go unheard, so the design doesn't pass yet.
   prove can_happen(design, Break { bobbin, fault: :all_ring })
 
-  finished =
-    finish_knowing(only, design, []) else panic("a design that lacks no cord can be finished")
+  finished = solver.finish(design, []) else panic("a design that lacks no cord can be finished")
   prove can_happen(finished, Break { bobbin, fault: :all_ring })
 
   :tie(bobbin, finished.ties[bobbin])
 }
 
 // The first bobbin whose cords can't be part of a passing design, along with those before it.
-fn first_mistake(design: Design, only: Design?) -> Bobbin? {
-  proved require is_only_if_known(only, design.floor)
+fn first_mistake(design: Design, solver: Solver) -> Bobbin? {
+  proved require solver.works_on(design.floor)
 
   claim if result is some(bobbin) { is_first_mistake(design, bobbin) }
 
@@ -129,15 +127,15 @@ fn first_mistake(design: Design, only: Design?) -> Bobbin? {
     }
 
     if tied.is_empty() { continue }
-    if finish_knowing(only, bare, design.ties[..bobbin + 1]) is none { return bobbin }
+    if solver.finish(bare, design.ties[..bobbin + 1]) is none { return bobbin }
   }
 
   none
 }
 
 // In a design with no mistake, the first tied bobbin that needs more cords, and all of its bells.
-fn first_lack(design: Design, only: Design?) -> (Bobbin, Bells)? {
-  proved require is_only_if_known(only, design.floor)
+fn first_lack(design: Design, solver: Solver) -> (Bobbin, Bells)? {
+  proved require solver.works_on(design.floor)
 
   claim if result is some((bobbin, bells)) {
     is_first_lack(design, bobbin, bells) and bells != design.ties[bobbin]
@@ -149,8 +147,8 @@ fn first_lack(design: Design, only: Design?) -> (Bobbin, Bells)? {
 
   // `settled` has the ties that can stay as they are so far, as `example` shows.
   var settled = Design(design.floor)
-  var example = finish_knowing(only, settled, design.ties)
-    else panic("a design with no mistake can be finished")
+  var example =
+    solver.finish(settled, design.ties) else panic("a design with no mistake can be finished")
   for bobbin, tied in design.ties {
     invariant every other, its in settled.ties {
       its == if other < bobbin { design.ties[other] } else { no_bells }
@@ -174,7 +172,7 @@ fn first_lack(design: Design, only: Design?) -> (Bobbin, Bells)? {
         == leaves_first(passing, design, bobbin + 1)
     }
 
-    example = finish_knowing(only, settled, design.ties) else return (bobbin, example.ties[bobbin])
+    example = solver.finish(settled, design.ties) else return (bobbin, example.ties[bobbin])
   }
 
   none
@@ -202,14 +200,14 @@ pub spec fn hints_left(design: Design) -> Int {
 }
 
 // Following the hints can't go on forever, so it ends at `ready`, with a design that passes.
-pub proof fn hints_run_out(before: Design, only: Design?, after: Design) {
-  require is_only_if_known(only, before.floor)
+pub proof fn hints_run_out(before: Design, solver: Solver, after: Design) {
+  require solver.works_on(before.floor)
 
-  claim if hint(before, only) returns advice and follows(before, advice, after) {
+  claim if hint(before, solver) returns advice and follows(before, advice, after) {
     0 <= hints_left(after) < hints_left(before)
   }
 
-  if hint(before, only) returns advice and follows(before, advice, after) {
+  if hint(before, solver) returns advice and follows(before, advice, after) {
     prove 0 <= after.ties.sum(tied => 255 - Int(tied.bits)) <= 255 * after.ties.size
     match advice {
       // Untying is advised only while `hints_left` counts the tied bobbins.

@@ -9,12 +9,13 @@ import ./view
 
 test "a hint builds on the player's cords, and undoes them only at a dead end" {
   floor = Floor("Test", "", :sound, [2, 2], "AB AB A")
-  expect hint(tied_as(floor, "AB - -")) == :tie(2, bells_of("A"))
-  expect hint(tied_as(floor, "AB - A")) == :tie(1, bells_of("B"))
-  expect hint(tied_as(floor, "AB B A")) == :ready
-  expect hint(tied_as(floor, "A - -")) == :extend(0, bells_of("AB"))
-  expect hint(tied_as(floor, "B B -")) == :extend(1, bells_of("AB"))
-  expect hint(tied_as(floor, "A A -")) == :untie(1)
+  solver = Solver.by_search()
+  expect hint(tied_as(floor, "AB - -"), solver) == :tie(2, bells_of("A"))
+  expect hint(tied_as(floor, "AB - A"), solver) == :tie(1, bells_of("B"))
+  expect hint(tied_as(floor, "AB B A"), solver) == :ready
+  expect hint(tied_as(floor, "A - -"), solver) == :extend(0, bells_of("AB"))
+  expect hint(tied_as(floor, "B B -"), solver) == :extend(1, bells_of("AB"))
+  expect hint(tied_as(floor, "A A -"), solver) == :untie(1)
 }
 
 test "following the hints leads from any tangle to a pass" (level: u8, tangle: List<(u8, Bells)>) {
@@ -29,7 +30,7 @@ test "following the hints leads from any tangle to a pass" (level: u8, tangle: L
 
   // At worst, each bobbin is untied once and tied once.
   for _ in 0..2 * floor.bobbin_count() {
-    match hint(design) {
+    match hint(design, Solver.by_search()) {
       :untie(bobbin) => design.tie(bobbin, no_bells)
       :extend(bobbin, bells) | :tie(bobbin, bells) => design.tie(bobbin, bells)
       :ready => break
@@ -62,25 +63,25 @@ fn agrees(solution: [Text], ties: [Text]) -> Bool {
 }
 
 // Gets a hint, and expects it to be one that the model allows.
-fn checked_hint(design: Design, solutions: [List<Text>], only: Design? = none) -> Hint {
+fn checked_hint(design: Design, solutions: [List<Text>], solver: Solver) -> Hint {
   modeled = ModelFloor { ..ModelFloor(design.floor), ties: ties_of(design) }
-  given = hint(design, only)
+  given = hint(design, solver)
   expect modeled.hints(solutions).has(view.hint(given))
   given
 }
 
 test "on the mill's floors, each hint on the way from a rough start to a pass is the model's" {
   set_time_limit(120s)
-  follow_checked_hints(mill.floors[each(0..mill.floors.size)], none)
+  follow_checked_hints(mill.floors[each(0..mill.floors.size)], Solver.by_search())
 }
 
 test "on drawn floors, each hint on the way from a rough start to a pass is the model's" {
   set_time_limit(120s)
   drawn = drawing.draw(Request { shape: all_shapes()[7 * each(0..=24)], pattern: 2 })
-  follow_checked_hints(drawn.solution.floor, drawn.solution)
+  follow_checked_hints(drawn.solution.floor, Solver.by_lookup(drawn.solution))
 }
 
-fn follow_checked_hints(floor: Floor, only: Design?) {
+fn follow_checked_hints(floor: Floor, solver: Solver) {
   solutions = ModelFloor(floor).solutions()
   var rng = random.new(1)
   for strays in 0..3 {
@@ -97,7 +98,7 @@ fn follow_checked_hints(floor: Floor, only: Design?) {
     }
 
     for _ in 0..=2 * floor.bobbin_count() {
-      match checked_hint(design, solutions, only) {
+      match checked_hint(design, solutions, solver) {
         :untie(bobbin) => design.tie(bobbin, no_bells)
         :extend(bobbin, bells) | :tie(bobbin, bells) => design.tie(bobbin, bells)
         :ready => break
@@ -119,6 +120,7 @@ test "hints and finishing agree with a list of all a small floor's solutions" (
   var rng = random.new(seed)
   floor = small_floor(edit rng, kind)
   solutions = ModelFloor(floor).solutions()
+  solver = Solver.by_search()
   var design = Design(floor)
   expect (solver.finish(design, []) is none) == solutions.is_empty()
   if solutions.is_empty() { return }
@@ -140,7 +142,7 @@ test "hints and finishing agree with a list of all a small floor's solutions" (
       none => expect left.is_empty()
     }
 
-    _ = checked_hint(design, solutions)
+    _ = checked_hint(design, solutions, solver)
   }
 }
 
