@@ -19,6 +19,15 @@ pub fn Bells.only(bell: Bell) -> Bells {
   Bells { bits: u8(1) << bell }
 }
 
+// All the bells of a floor that has `count` of them.
+pub fn Bells.first(count: Size) -> Bells {
+  require count <= max_bells
+
+  claim every bell: Bell { result.has(bell) == (bell < count) }
+
+  Bells { bits: u8((1 << count) - 1) }
+}
+
 pub fn Bells.has(self, bell: Bell) -> Bool { ((@bits >> bell) & 1) == 1 }
 
 pub fn Bells.is_empty(self) -> Bool {
@@ -31,6 +40,12 @@ pub fn Bells.shared_with(self, other: Bells) -> Bells {
   claim every bell: Bell { result.has(bell) == (@has(bell) and other.has(bell)) }
 
   Bells { bits: @bits & other.bits }
+}
+
+pub fn Bells.along_with(self, other: Bells) -> Bells {
+  claim every bell: Bell { result.has(bell) == (@has(bell) or other.has(bell)) }
+
+  Bells { bits: @bits | other.bits }
 }
 
 pub fn Bells.without(self, other: Bells) -> Bells {

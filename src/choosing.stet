@@ -3,7 +3,7 @@ import ./bells { Bell, Bells, no_bells }
 import ./design { Design }
 import ./floor { Bobbin }
 import ./inspection { Break, can_happen, sound_of }
-import ./ringing { Fault, explain, is_always_heard, mix_up, never_ring_alike, ringing }
+import ./ringing { Fault, can_be_silent, is_always_heard, mix_up, never_ring_alike, ringing }
 import ./solutions { completes, keeps }
 
 // Whether the bobbin can be tied to these bells, and would then always be heard and never be
@@ -43,7 +43,7 @@ pub fn fits(design: Design, bobbin: Bobbin, wanted: Bells) -> Bool {
   claim result == is_choice(design, bobbin, wanted)
 
   kind = design.floor.kind
-  if explain(wanted, no_bells, kind) is not none { return false }
+  if can_be_silent(wanted, kind) { return false }
   for other, tied in design.ties {
     if other != bobbin and mix_up(wanted, tied, kind) is not none { return false }
   }

@@ -1,14 +1,15 @@
 // Draws a fresh floor. It picks a solution, and hides it by widening the bobbins' reaches.
 //
 // Players share floors by their patterns, so a request has to go on giving the same floor. Any
-// change to the steps or the constants here, or to those in grading.stet, would redraw them all.
+// change to the steps or the constants here, or to those in grading.stet, would redraw them all. So
+// would reordering the cases of Kind or Grade.
 import random
-import ./bells { Bell, Bells, no_bells }
+import ./bells { Bell, Bells }
 import ./design { Design }
 import ./floor { Bobbin, Floor }
 import ./grading { has_no_rival, is_as_asked, is_easy, suits }
 import ./request { Grade, Request, Shape, objection }
-import ./ringing { mix_up }
+import ./ringing { can_be_silent, mix_up }
 import ./view
 
 // The most bells that a bobbin can reach besides those of the solution.
@@ -24,8 +25,7 @@ pub fn draw(request: Request) -> Drawn {
   claim result.request == request
 
   shape = request.shape
-  stream = 1000 * shape.bobbins + 100 * shape.bells + 10 * Int(shape.kind) + Int(shape.grade)
-  var rng = random.stream(request.pattern, stream)
+  var rng = random.stream(request.pattern, stream_of(shape))
   loop {
     ties = pick_ties(shape, edit rng) else continue
     floor = widened(snug_floor(request, ties), ties, shape.grade, edit rng)
@@ -34,12 +34,21 @@ pub fn draw(request: Request) -> Drawn {
   }
 }
 
+// Each shape has its own stream of random numbers, so that the floors that share a pattern are
+// unrelated. The bells, the kind and the grade each fit in one decimal digit, so no two shapes get
+// the same number.
+fn stream_of(shape: Shape) -> Int {
+  1000 * shape.bobbins + 100 * shape.bells + 10 * Int(shape.kind) + Int(shape.grade)
+}
+
 // Picks ties that pass, or returns none if the combinations run out. No tie has a cord to spare,
 // since taking that off would make a second solution.
 fn pick_ties(shape: Shape, edit rng: random.Rng) -> List<Bells>? {
+  // `free` has each combination that's always heard, and can't ring like a tie that's been picked.
   var free = List.filled_by(1 << shape.bells, bits => Bells { bits: u8(bits) })
-  var ties = List<Bells>(), idle = free[free.size - 1]
-  free.retain(bells => mix_up(bells, no_bells, shape.kind) is none)
+  free.retain(bells => not can_be_silent(bells, shape.kind))
+
+  var ties = List<Bells>(), idle = Bells.first(shape.bells)
   for _ in 0..shape.bobbins {
     lean = free.filter(bells => not free.any(part => part != bells and part.is_within(bells)))
 
@@ -76,7 +85,7 @@ fn widened(take floor: Floor, ties: [Bells], grade: Grade, edit rng: random.Rng)
     reach = floor.reaches[bobbin]
     if reach.without(ties[bobbin]).list().size == max_decoys { continue }
 
-    floor.reaches[bobbin] = Bells { bits: reach.bits | Bells.only(bell).bits }
+    floor.reaches[bobbin] = reach.along_with(Bells.only(bell))
     is_fair = match grade {
       :easy => is_easy(floor)
       :hard => has_no_rival(design_on(floor, ties))

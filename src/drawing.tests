@@ -35,3 +35,8 @@ test "any pattern gets a good puzzle" (which: u8, pattern: Pattern) {
   shapes = all_shapes()
   expect_good_puzzle(shapes[Int(which) % shapes.size], pattern)
 }
+
+test "no two shapes share a stream of random numbers" {
+  shapes = all_shapes()
+  expect Set.of(shapes.map(shape => stream_of(shape))).size == shapes.size
+}

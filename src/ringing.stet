@@ -47,6 +47,13 @@ pub fn explain(tied: Bells, heard: Bells, kind: Kind) -> Fault? {
   :stuck(try tied.without(heard).single())
 }
 
+// Whether a bobbin that's tied to `tied` could snap and ring nothing.
+pub fn can_be_silent(tied: Bells, kind: Kind) -> Bool {
+  claim result == not is_always_heard(tied, kind)
+
+  explain(tied, no_bells, kind) is not none
+}
+
 // Finds a fault for each of two bobbins that makes them ring alike. Whoever listens doesn't know
 // which bell is stuck, so the two faults may differ.
 pub fn mix_up(first: Bells, second: Bells, kind: Kind) -> (Fault, Fault)? {
