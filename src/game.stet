@@ -1,4 +1,6 @@
 // A visit to the mill: takes the player's lines, and returns the replies.
+part game/rules
+
 import random
 import ./bells { Bells, no_bells }
 import ./choosing
@@ -28,12 +30,6 @@ type Progress {
   claim every undone in @earlier { undone.floor == @design.floor }
   claim if @drawn is some(drawn) { drawn.solution.floor == @design.floor }
   claim if @drawn is some(drawn) { is_replayable(drawn) }
-
-// The floor's request is one that isn't refused, and nothing else decides the floor.
-spec fn is_replayable(drawn: Drawn) -> Bool {
-  objection(drawn.request.shape, drawn.request.pattern) is none
-    and if drawing.draw(drawn.request) returns again { again == drawn }
-}
 
 // The mill's own floors count as easy.
 fn Progress.shape(self) -> Shape {
@@ -93,137 +89,6 @@ pub fn Game.new(seed: Int) -> Game {
 
 pub fn Game.opening(self) -> Text { "{view.welcome}\n\n{@show()}" }
 
-// The command names the bobbin whose break is staged. A Drill's design always passes.
-spec fn is_right_answer(game: Game, typed: Command) -> Bool {
-  typed is :guess(number) and game.drill is some(staged) and number == staged.snap.bobbin + 1
-}
-
-// The command names one of the floor's other bobbins.
-spec fn is_wrong_answer(game: Game, typed: Command) -> Bool {
-  typed is :guess(number)
-    and game.drill is some(staged)
-    and 1 <= number <= staged.design.ties.size
-    and number != staged.snap.bobbin + 1
-}
-
-// The same floors are cleared as before, along with the player's if `is_won`.
-spec fn clears_only(before: Game, after: Game, is_won: Bool) -> Bool {
-  after.floors.size >= before.floors.size and every level, now in after.floors {
-    now.is_cleared
-      == ((level < before.floors.size and before.floors[level].is_cleared)
-        or (is_won and level == before.level))
-  }
-}
-
-// Every floor has the same cords as before, apart from the player's if `may_retie`.
-spec fn keeps_cords(before: Game, after: Game, may_retie: Bool) -> Bool {
-  after.floors.size >= before.floors.size and every level, was in before.floors {
-    (may_retie and level == before.level) or after.floors[level].design == was.design
-  }
-}
-
-spec fn is_about_cords(typed: Command) -> Bool {
-  typed is :tie(_, _) | :untie(_, _) | :fill | :undo | :clear
-}
-
-spec fn is_draw(typed: Command) -> Bool { typed is :draw(_, _) | :draw_another }
-
-// A refusal changes nothing. Otherwise the player is on a floor that was drawn from their request.
-spec fn draws_as_asked(before: Game, after: Game, shape: Shape, pattern: Int?) -> Bool {
-  if objection(shape, pattern) is none {
-    after.floors[after.level].drawn is some(drawn)
-      and drawn.request.shape == shape
-      and (pattern is none or pattern == drawn.request.pattern)
-  } else {
-    identical(after, before)
-  }
-}
-
-// Some floor of the visit has this one's kind, reaches and limits.
-spec fn is_repeat(game: Game, floor: Floor) -> Bool {
-  any progress in game.floors {
-    had = progress.design.floor
-    had.kind == floor.kind and had.reaches == floor.reaches and had.limits == floor.limits
-  }
-}
-
-spec fn gives_pattern(typed: Command) -> Bool { typed is :draw(_, some(_)) }
-
-// At most one floor is added, and it's a new puzzle unless 100 were drawn and all were repeats.
-spec fn adds_no_repeat(before: Game, after: Game) -> Bool {
-  if after.floors.size != before.floors.size {
-    after.floors.size == before.floors.size + 1
-      and after.level == before.floors.size
-      and if is_repeat(before, after.design().floor) {
-        drawing.draw.calls.size == 100
-          and every drawing.draw(_) returned drawn { is_repeat(before, drawn.solution.floor) }
-      }
-  }
-}
-
-// The player stays on their floor, where the bobbin gets exactly these bells unless that's refused.
-spec fn ties_as_asked(before: Game, after: Game, bobbin: Int, wanted: Bells) -> Bool {
-  design = before.design()
-  if 0 <= bobbin < design.ties.size and design.refusal(bobbin, wanted) is none {
-    after.level == before.level and after.design().ties == design.ties.with_item_at(bobbin, wanted)
-  } else {
-    identical(after, before)
-  }
-}
-
-// If any tie is forced, one round of them is made, as a single step to undo, and the reply is made
-// from the bobbins that changed and those that were passed over. Otherwise nothing changes.
-spec fn answers_fill(before: Game, after: Game, reply: Str) -> Bool {
-  design = before.design()
-  filled = after.design()
-  if has_forced_tie(design) {
-    after.level == before.level
-      and filled != design
-      and is_one_round(design, filled)
-      and after.history() == before.history() + [design]
-      and any tied: List<Bobbin>, passed_over: List<Bobbin> {
-        lists_changes(tied, design, filled)
-          and lists_passed_over(passed_over, design, filled)
-          and reply == "{view.fill_report(filled, tied, passed_over)}\n\n{view.chart(filled)}"
-      }
-  } else {
-    identical(after, before) and reply == view.nothing_to_fill
-  }
-}
-
-// The latest step on the player's floor is taken back, if there is one, and no other.
-spec fn undoes_one_step(before: Game, after: Game) -> Bool {
-  after.level == before.level
-    and if before.history().is_empty() {
-      after.design() == before.design() and after.history().is_empty()
-    } else {
-      after.history() + [after.design()] == before.history()
-    }
-}
-
-spec fn Game.history(self) -> [Design] { @floors[@level].earlier }
-
-// A design that passes gets its break, which is the one that was waiting if there was one. Any
-// other design gets a rejection with all of its flaws.
-spec fn answers_check(before: Game, after: Game, reply: Str) -> Bool {
-  design = before.design()
-  after.level == before.level and after.design() == design and match after.drill {
-    some(staged) => is_reliable(design)
-      and (before.drill is none or before.drill == staged)
-      and reply == "{view.passed}\n\n{view.alarm(staged)}"
-    none => not is_reliable(design) and reply == view.rejection(design, inspect(design))
-  }
-}
-
-// A wrong guess stages another break on the same cords, at a different bobbin.
-spec fn restages(before: Game, after: Game) -> Bool {
-  before.drill is some(missed)
-    and after.drill is some(staged)
-    and after.level == before.level
-    and staged.design == missed.design
-    and (staged.snap.bobbin != missed.snap.bobbin or missed.design.ties.size == 1)
-}
-
 pub fn Game.respond(edit self, line: Str) -> Text {
   spec said = command.parse(line)
 
@@ -251,19 +116,6 @@ pub fn Game.respond(edit self, line: Str) -> Text {
 }
 
 fn Game.obey(edit self, typed: Command) -> Text {
-  claim clears_only(old self, self, is_right_answer(old self, typed))
-  claim if is_wrong_answer(old self, typed) { restages(old self, self) }
-  claim if typed is :check { succeeds and answers_check(old self, self, result) }
-  claim keeps_cords(old self, self, is_about_cords(typed))
-  claim if typed is :tie(number, bells) { ties_as_asked(old self, self, number - 1, bells) }
-  claim if typed is :fill { succeeds and answers_fill(old self, self, result) }
-  claim if typed is :undo { undoes_one_step(old self, self) }
-  claim @floors.size == old @floors.size or is_draw(typed)
-  claim if typed is :draw(shape, pattern) { draws_as_asked(old self, self, shape, pattern) }
-  claim gives_pattern(typed) or adds_no_repeat(old self, self)
-  claim if typed is :malformed_draw { identical(self, old self) }
-  claim @is_over == (old @is_over or typed is :quit)
-
   match typed {
     :tie(number, bells) => @tie(@bobbin(number), bells)
     :untie(number, bells) => {
@@ -290,7 +142,7 @@ fn Game.obey(edit self, typed: Command) -> Text {
     :help => view.help
     :quit => {
       @is_over = true
-      "The mill falls quiet."
+      view.farewell
     }
   }
 }

@@ -18,6 +18,8 @@ pub const welcome = """
   and "help" for the rest.
   """
 
+pub const farewell = "The mill falls quiet."
+
 pub const help = """
   tie 3 AB    Tie bobbin 3 to bells A and B, and no others. "3 AB" will do.
   untie 3     Take off bobbin 3's cords. "untie 3 B" takes off just one.
