@@ -1,5 +1,5 @@
 // A visit to the mill: takes the player's lines, and returns the replies.
-part game/rules
+part game/cords, game/fill, game/rules
 
 import random
 import ./bells { Bells, no_bells }
@@ -118,11 +118,7 @@ pub fn Game.respond(edit self, line: Str) -> Text {
 fn Game.obey(edit self, typed: Command) -> Text {
   match typed {
     :tie(number, bells) => @tie(@bobbin(number), bells)
-    :untie(number, bells) => {
-      bobbin = @bobbin(number)
-      tied = @design().ties[bobbin]
-      @tie(bobbin, tied.without(bells else tied))
-    }
+    :untie(number, bells) => @untie(@bobbin(number), bells)
     :fill => @fill()
     :undo => @undo()
     :clear => @change(Design(@design().floor))
@@ -224,60 +220,6 @@ fn pick_unused(used: Set<Int>, most: Int, edit rng: random.Rng) -> Int {
     picked = 1 + rng.below(most)
     if not used.has(picked) or used.size >= most { return picked }
   }
-}
-
-fn Game.tie(edit self, bobbin: Bobbin, wanted: Bells) -> Text {
-  require bobbin < @design().ties.size
-
-  claim ties_as_asked(old self, self, bobbin, wanted)
-
-  var changed = copy @design()
-  changed.tie(bobbin, wanted) catch reason { return view.refusal(@design(), bobbin, reason) }
-  @change(changed)
-}
-
-fn Game.fill(edit self) -> Text {
-  claim answers_fill(old self, self, result)
-
-  Round { filled, newly_tied, passed_over } = filling.fill(@design())
-  if newly_tied.is_empty() { return view.nothing_to_fill }
-
-  prove newly_tied.has(newly_tied[0])
-
-  // A bobbin is untied, so no break is waiting, and `change` has none to call off.
-  prove can_happen(@design(), Break { bobbin: newly_tied[0], fault: :all_ring })
-  prove @drill is none
-
-  "{view.fill_report(filled, newly_tied, passed_over)}\n\n{@change(filled)}"
-}
-
-fn Game.change(edit self, take changed: Design) -> Text {
-  proved require changed.floor == @design().floor
-
-  claim @level == old @level and @design() == old changed
-  claim if old (changed != @design()) { @history() == old @history() + [old @design()] }
-  claim if old @drill is none { result == view.chart(@design()) }
-
-  if changed == @design() { return view.chart(changed) }
-
-  @floors[@level].earlier.push(@floors[@level].design)
-  @adopt(changed)
-}
-
-fn Game.undo(edit self) -> Text {
-  claim undoes_one_step(old self, self)
-
-  previous = @floors[@level].earlier.pop() else return view.nothing_to_undo
-  @adopt(previous)
-}
-
-// Every change to the cords goes through here.
-fn Game.adopt(edit self, take changed: Design) -> Text {
-  proved require changed.floor == @design().floor
-
-  notice = if @drill.take() is none { "" } else { "{view.drill_called_off}\n\n" }
-  @floors[@level].design = changed
-  notice + view.chart(@design())
 }
 
 fn Game.check(edit self) -> Text {

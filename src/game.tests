@@ -1,6 +1,5 @@
-import ./floor { Kind }
-import ./helpers { all_shapes, chart_in, pattern_in, peal_in, tied_as, ties_of, written }
-import ./model { model_culprit, model_designs }
+import ./helpers { all_shapes, chart_in, pattern_in, peal_in, ties_of }
+import ./model { model_culprit }
 
 // Plays the lines, which are separated by semicolons, and returns the last reply.
 fn Game.play(edit self, lines: Str) -> Text {
@@ -12,32 +11,6 @@ fn Game.play(edit self, lines: Str) -> Text {
 fn reply_to(lines: Str) -> Text {
   var game = Game(1)
   game.play(lines)
-}
-
-test "the chart shows cords, reach, loads and limits" {
-  expect reply_to("tie 1 AB; 3 abc; untie 3 A; 5 C; untie 5") + "\n" == """
-        bell   A  B  C
-           1   A  B
-           2   .  .
-           3   .  B  C
-           4      .  .
-           5      .  .
-       cords   1  2  1
-       limit   2  3  2
-
-    """
-}
-
-test "a refused tie names the bobbins and the bells" {
-  expect reply_to("1 ACH") == "Bobbin 1 can't reach bells C and H. It reaches only bells A and B."
-  expect reply_to("1 A; 2 AB; 4 C; 5 BC; 3 ABC") == """
-    Bell A has no room for bobbin 3. It's at its limit, with bobbins 1 and 2.
-    Bell C has no room for bobbin 3. It's at its limit, with bobbins 4 and 5.
-    """
-}
-
-test "a refused tie leaves the old cords" {
-  expect reply_to("1 A; 2 A; 3 B; 3 AC; show") == reply_to("1 A; 2 A; 3 B; show")
 }
 
 test "each floor's opening fits 80 columns" {
@@ -226,105 +199,6 @@ test "moving on and the finale pass over drawn floors" {
     "Floor 10, Pattern {pattern_in(shown)}: 13 bobbins, 7 bells, any one of which may stick.\n"
       + "One design passes. Keep tying"
   )
-}
-
-test "undo takes back ties and clears, and skips what changed nothing" {
-  expect reply_to("1 A; 2 B; clear; show") == reply_to("show")
-  expect reply_to("1 A; 2 B; clear; undo") == reply_to("1 A; 2 B")
-  expect reply_to("1 A; 2 B; 2 B; 2 C; undo") == reply_to("1 A")
-  expect reply_to("1 A; undo; undo") == view.nothing_to_undo
-}
-
-test "each floor has its own undo, which calls off a staged break" {
-  expect reply_to("1 A; floor 2; undo") == view.nothing_to_undo
-  expect reply_to("1 A; 2 B; floor 2; 1 B; floor 1; undo") == reply_to("1 A")
-  expect reply_to("{first_floor_solved}; check; {each("undo", "clear")}; 1") == view.no_drill
-}
-
-const none_to_fill = "No untied bobbin has just one choice."
-
-test "each fill ties one round, and each undo takes one back" {
-  first = reply_to("floor 4; 1 A; 7 C; 16 D; 18 E")
-  second = reply_to("floor 4; 1 A; 7 C; 16 D; 18 E; 3 AC; 12 CD; 17 CE")
-  var game = Game(1)
-  bare = chart_in(game.play("floor 4"))
-  expect game.play("fill") == "Tied 1 to A, 7 to C, 16 to D and 18 to E.\n\n{first}"
-  expect game.play("fill") == "Tied 3 to AC, 12 to CD and 17 to CE.\n\n{second}"
-  expect game.play("fill") == none_to_fill
-  expect game.play("undo") == first
-  expect game.play("undo") == bare
-  expect game.play("undo") == view.nothing_to_undo
-}
-
-test "undoing a fill leaves the player's own ties" {
-  var game = Game(1)
-  own = game.play("floor 3; 1 A")
-  expect game.play("fill") == "Tied 10 to D.\n\n{reply_to("floor 3; 1 A; 10 D")}"
-  expect game.play("FILL") == "Tied 5 to AD.\n\n{reply_to("floor 3; 1 A; 10 D; 5 AD")}"
-  expect game.play("undo; undo") == own
-}
-
-test "fill allows for a bell that may stick" {
-  expect reply_to("floor 5; fill").starts_with("Tied 1 to AB and 7 to EF.\n\n")
-  expect reply_to("floor 5; fill; fill").starts_with("Tied 4 to ADF and 5 to BCF.\n\n")
-}
-
-test "fill leaves two bobbins that ring alike for check" {
-  var game = Game(1)
-  expect game.play("floor 2; 2 A; 6 C; fill").starts_with("Tied 4 to AC and 7 to AC.\n\n")
-  expect game.play("check").starts_with("The design is rejected.\n  Bobbins 4 and 7 both ring AC.")
-}
-
-test "a fill that ties nothing adds no step to undo, and leaves the break waiting" {
-  var game = Game(1)
-  expect game.play("fill") == none_to_fill
-  expect game.play("undo") == "There's nothing to undo on this floor."
-
-  answer = game.culprit(game.play("{first_floor_solved}; check"))
-  expect game.play("fill") == none_to_fill
-  expect game.play("fill 3") == `I didn't follow that. Try "tie 1 AB", or "help".`
-  expect game.play("{answer}").contains("The Winding Shed is cleared!")
-}
-
-test "fills finish an easy drawn floor" {
-  var game = Game(1)
-  expect game.play("draw 12 5 4071; fill").starts_with("Tied 4 to B, 9 to E and 12 to D.\n\n")
-  for _ in 2..=6 { expect game.play("fill").starts_with("Tied ") }
-  expect game.play("fill").starts_with("Tied 1 to AD.\n\n")
-  expect game.play("check").starts_with(view.passed)
-}
-
-test "fill doesn't overload a bell, and names the bobbin that it left without room" {
-  var game = Game(1)
-  own = game.play("1 B; 3 C")
-  expect game.play("choices 4") == "Bobbin 4 could have: BC"
-  expect game.play("choices 5") == "Bobbin 5 could have: BC"
-  expect game.play("fill")
-    == "Tied 4 to BC.\nThat left no room for bobbin 5.\n\n{reply_to("1 B; 3 C; 4 BC")}"
-  expect game.play("choices 5").starts_with("Nothing fits bobbin 5.")
-  expect game.play("fill") == none_to_fill
-  expect game.play("undo") == own
-}
-
-test "fill names several bobbins that it left without room, in order" {
-  expect reply_to("floor 5; 1 AB; 3 AC; 6 BD; fill")
-    .starts_with("Tied 2 to ABCD and 7 to EF.\nThat left no room for bobbins 4 and 5.\n\n")
-}
-
-test "fill doesn't name a bobbin that had two choices" {
-  expect reply_to("3 AB; 4 B; choices 5") == "Bobbin 5 could have: C BC"
-  expect reply_to("3 AB; 4 B; fill")
-    .starts_with("Tied 1 to A.\nThat left no room for bobbin 2.\n\n")
-}
-
-// Some of these fills leave three bobbins without room.
-test "the reply to fill is the model's, for every design on a crowded floor" {
-  floor = Floor("Test", "", each(Kind.all), [2, each(1, 2), 2], "AB BC ABC B BC AB")
-  var game = Game(1)
-  for model in model_designs(floor) {
-    game.floors[0] = Progress { design: tied_as(floor, written(model.ties)) }
-    expect game.respond("fill") == model.fill_reply()
-  }
 }
 
 test "the help explains fill" {
@@ -668,16 +542,6 @@ test "a wrong answer on a rusty floor is told which bell was stuck" {
   third = game.play("1")
   expect third.contains("It was bobbin 4 (ADF with F stuck). Listen again.")
   expect peal_in(third) == "BCF"
-}
-
-test "untying a bell that the bobbin doesn't have isn't refused, and is no step to undo" {
-  var game = Game(1)
-  left = game.play("3 ABC; untie 3 c a")
-  expect left == reply_to("3 B")
-  expect game.play("untie 3 H") == left
-  expect game.play("undo") == reply_to("3 ABC")
-  expect game.play("undo") == chart_in(reply_to("show"))
-  expect game.play("undo") == "There's nothing to undo on this floor."
 }
 
 test "a sign or leading zeros make no difference to a draw" {
