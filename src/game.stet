@@ -1,5 +1,5 @@
 // A visit to the mill: takes the player's lines, and returns the replies.
-part game/cords, game/fill, game/breaks, game/rules
+part game/cords, game/fill, game/breaks, game/advice, game/floors, game/rules
 
 import random
 import ./bells { Bells, no_bells }
@@ -37,10 +37,6 @@ fn Progress.shape(self) -> Shape {
 
   floor = @design.floor
   Shape { bobbins: floor.bobbin_count(), bells: floor.limits.size, kind: floor.kind, grade: :easy }
-}
-
-fn Progress.solver(self) -> Solver {
-  if @drawn is some(drawn) { Solver.by_lookup(drawn.solution) } else { Solver.by_search() }
 }
 
 pub type Game {
@@ -124,11 +120,8 @@ fn Game.obey(edit self, typed: Command) -> Text {
     :clear => @change(Design(@design().floor))
     :check => @check()
     :guess(number) => @guess(@bobbin(number))
-    :choices(number) => {
-      bobbin = @bobbin(number)
-      view.choices(bobbin, choosing.choices(@design(), bobbin))
-    }
-    :hint => view.hint(hints.hint(@design(), @floors[@level].solver()))
+    :choices(number) => @choices(@bobbin(number))
+    :hint => @hint()
     :show => @show()
     :list_floors => @list_floors()
     :go_to(number) => @go_to(index_of("floor", number, @floors.size))
@@ -146,29 +139,6 @@ fn Game.obey(edit self, typed: Command) -> Text {
 fn Game.design(self) -> read Design { @floors[@level].design }
 
 fn Game.bobbin(self, number: Int) -> Bobbin { index_of("bobbin", number, @design().ties.size) }
-
-fn Game.show(self) -> Text {
-  shown = "{view.heading(@level, @design().floor)}\n\n{view.chart(@design())}"
-  if @drill is some(staged) { "{shown}\n\n{view.alarm(staged)}" } else { shown }
-}
-
-fn Game.list_floors(self) -> Text {
-  var lines = List<Text>()
-  for level, progress in @floors {
-    floor = progress.design.floor
-    lines.push(view.floor_entry(level, @floors.size, floor, level == @level, progress.is_cleared))
-  }
-
-  lines.join("\n")
-}
-
-fn Game.go_to(edit self, level: Size) -> Text {
-  require level < @floors.size
-
-  if level != @level { @drill = none }
-  @level = level
-  @show()
-}
 
 fn Game.draw(edit self, shape: Shape, pattern: Int?) -> Text {
   claim draws_as_asked(old self, self, shape, pattern)

@@ -13,32 +13,6 @@ fn reply_to(lines: Str) -> Text {
   game.play(lines)
 }
 
-test "each floor's opening fits 80 columns" {
-  expect reply_to("floor {each(1..=mill.floors.size)}").lines().all(line => line.size <= 80)
-}
-
-test "floor 3 says how scarce its cords are" {
-  expect reply_to("floor 3") == """
-    Floor 3, The Roving Gallery: 10 bobbins, 4 sound bells.
-    Cords are scarce here.
-    Ten bobbins need at least sixteen, and the bells can carry only seventeen.
-
-        bell   A  B  C  D
-           1   .
-           2   .  .
-           3   .  .  .
-           4   .  .     .
-           5   .        .
-           6      .  .
-           7      .     .
-           8      .  .  .
-           9         .  .
-          10            .
-       cords   0  0  0  0
-       limit   4  4  5  4
-    """
-}
-
 test "numbers are checked" {
   expect reply_to("tie 6 A") == "There's no bobbin 6. They run from 1 to 5."
   expect reply_to("untie 0") == "There's no bobbin 0. They run from 1 to 5."
@@ -47,46 +21,11 @@ test "numbers are checked" {
   expect reply_to("tie 99999999999999999999 A") == view.not_understood
 }
 
-test "each floor keeps its cords while the player is away" {
-  expect reply_to("1 AB; floor 2; 1 B; floor 1") == reply_to("1 AB; show")
-  expect reply_to("floor 5; floors").contains("\n> [ ] 5  The Damp Cellar")
-}
-
 const first_floor_solved = "1 A; 2 AB; 3 B; 4 BC; 5 C"
 
 // Works out the answer as a player would, from the printed ringing and the cords.
 fn Game.culprit(self, reply: Str) -> Int {
   1 + model_culprit(ties_of(@design()), @design().floor.kind, peal_in(reply))
-}
-
-test "choices and hints are worded for the player" {
-  expect reply_to("1 AB; choices 2") == "Bobbin 2 could have: A B"
-  expect reply_to("floor 2; 1 A; choices 2").starts_with("Nothing fits bobbin 2.")
-  expect reply_to("floor 2; 1 A; hint").ends_with("That's a start. Tie bobbin 1 to AB.")
-  expect reply_to("floor 2; 1 AB; 5 AB; hint").ends_with("Untie bobbin 5.")
-  expect reply_to("floor 2; hint") == "The overseer nods. Tie bobbin 2 to A."
-}
-
-test "a hint doesn't call a right cord wrong when its bobbin only lacks another" {
-  start = "The overseer nods. That's a start."
-  expect reply_to("floor 5; hint") == "The overseer nods. Tie bobbin 1 to AB."
-  expect reply_to("floor 5; 1 A; hint") == "{start} Tie bobbin 1 to AB."
-  expect reply_to("floor 5; 1 A; hint; 1 AB; hint") == "The overseer nods. Tie bobbin 7 to EF."
-  expect reply_to("floor 8; 3 A; hint") == "{start} Tie bobbin 3 to ABCE."
-}
-
-test "a hint adds to the first bobbin that can't stay as it is along with those before it" {
-  start = "The overseer nods. That's a start."
-  expect reply_to("floor 5; 7 E; 1 A; hint") == "{start} Tie bobbin 1 to AB."
-  expect reply_to("floor 5; 7 E; 1 A; hint; 1 AB; hint") == "{start} Tie bobbin 7 to EF."
-  expect reply_to("1 A; 2 A; hint") == "{start} Tie bobbin 2 to AB."
-  expect reply_to("floor 2; 1 A; 2 A; hint") == "{start} Tie bobbin 1 to AB."
-}
-
-test "a hint unties the first bobbin whose cords can't be kept along with those before it" {
-  frown = "The overseer frowns. These ties can't all stay as they are."
-  expect reply_to("floor 5; 1 A; 2 AB; hint") == "{frown} Untie bobbin 2."
-  expect reply_to("3 ABC; hint") == "{frown} Untie bobbin 3."
 }
 
 // Follows the hints from no cords, and returns the reply to the right guess.
@@ -374,22 +313,6 @@ test "picking finds the last unused pattern, and still ends when there's none" (
   var rng = random.new(seed)
   expect pick_unused(Set.of([1, 2, 4]), 4, edit rng) == 3
   expect 1 <= pick_unused(Set.of([1, 2, 3, 4]), 4, edit rng) <= 4
-}
-
-test "the list of floors keeps its columns as the numbers get longer" {
-  var game = Game(1)
-  expect game.play("draw 4 3 1; floors").lines()[7..].join("\n") == """
-      [ ] 8  The Great Hall      20 bobbins, 8 bells, any one of which may stick
-    > [ ] 9  Pattern 1           4 bobbins, 3 sound bells
-    """
-  expect game.play("draw 7 6 rusty 999999; floors").lines()[7..].join("\n") == """
-      [ ]  8  The Great Hall      20 bobbins, 8 bells, any one of which may stick
-      [ ]  9  Pattern 1           4 bobbins, 3 sound bells
-    > [ ] 10  Pattern 999999      7 bobbins, 6 bells, any one of which may stick
-    """
-
-  lines = game.play("draw 4 3;".repeat(90) + "floors").lines().map(line => "{line}")
-  expect lines[0].starts_with("  [ ]   1  The") and lines[99].starts_with("> [ ] 100  Pattern")
 }
 
 test "the help and the widest drawn floor fit 80 columns" {
