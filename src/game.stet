@@ -1,5 +1,5 @@
 // A visit to the mill: takes the player's lines, and returns the replies.
-part game/cords, game/fill, game/breaks, game/advice, game/floors, game/rules
+part game/cords, game/fill, game/breaks, game/advice, game/floors, game/picks, game/rules
 
 import random
 import ./bells { Bells, no_bells }
@@ -16,9 +16,6 @@ import ./mill
 import ./request { Request, Shape, max_pattern, objection }
 import ./solver { Solver }
 import ./view
-
-// The most patterns that one `draw` tries, since a small size can run out of puzzles.
-const max_picks = 100
 
 // How far the player has got with one floor. `earlier` has the designs that undo goes back to.
 type Progress {
@@ -166,28 +163,4 @@ fn Game.add_floor(edit self, take drawn: Drawn) -> Size {
 
   @floors.push(Progress { design: Design(drawn.solution.floor), drawn })
   @floors.size - 1
-}
-
-// Picks patterns until one gives a puzzle that the visit doesn't have, or the picks run out.
-fn Game.draw_fresh(edit self, shape: Shape) -> Drawn {
-  used = Set.of(@floors.filter_map(progress => progress.drawn?.request.pattern))
-  var picks = 0
-  loop {
-    pattern = pick_unused(used, max_pattern, edit @pattern_rng)
-    drawn = drawing.draw(Request { shape, pattern })
-    picks += 1
-    if picks == max_picks or not @has_puzzle(drawn.solution.floor) { return drawn }
-  }
-}
-
-fn Game.has_puzzle(self, floor: Floor) -> Bool {
-  @floors.any(progress => progress.design.floor.is_same_puzzle(floor))
-}
-
-// Picks a number from 1 to `most` that isn't used, unless they all are.
-fn pick_unused(used: Set<Int>, most: Int, edit rng: random.Rng) -> Int {
-  loop {
-    picked = 1 + rng.below(most)
-    if not used.has(picked) or used.size >= most { return picked }
-  }
 }
