@@ -1,4 +1,5 @@
-// A visit to the mill: takes the player's lines, and returns the replies.
+// A visit to the mill: takes the player's lines, and returns the replies. The parts carry out the
+// commands, and game/rules.stet defines what the claims say.
 part game/cords, game/fill, game/breaks, game/advice, game/floors, game/picks, game/draw, game/rules
 
 import random
@@ -46,6 +47,8 @@ pub type Game {
     @floors.size >= old @floors.size
       and every level, was in old @floors { @floors[level].design.floor == was.design.floor }
   }
+  // Nothing changes the cords of a floor that the player isn't on.
+  claim every method { keeps_cords(old self, self, true) }
   // Only a guess changes which floors are cleared.
   claim every method except [respond, obey, guess] { clears_only(old self, self, false) }
 

@@ -23,6 +23,7 @@ fn Game.stage_break(edit self, revealed: Bobbin?) -> Text {
 fn Game.guess(edit self, bobbin: Bobbin) -> Text {
   claim clears_only(old self, self, old @drill is some(held) and held.snap.bobbin == bobbin)
   claim if old @drill is some(held) and held.snap.bobbin != bobbin { restages(old self, self) }
+  claim keeps_cords(old self, self, false)
 
   staged = @drill.take() else return view.no_drill
   if not staged.accepts(bobbin) {

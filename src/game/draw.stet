@@ -4,17 +4,20 @@ part of game
 fn Game.draw(edit self, shape: Shape, pattern: Int?) -> Text {
   claim draws_as_asked(old self, self, shape, pattern)
   claim if pattern is none { adds_no_repeat(old self, self) }
+  claim keeps_cords(old self, self, false)
 
   if objection(shape, pattern) is some(reason) { return view.objection(shape, reason) }
 
-  if pattern is some(given) {
-    request = Request { shape, pattern: given }
-    return @go_to(@level_of(request) else @add_floor(drawing.draw(request)))
+  // Picking a pattern draws its floor. A given one is drawn only if the visit doesn't have it.
+  (request, picked): (Request, Drawn?) = if pattern is some(given) {
+    (Request { shape, pattern: given }, none)
+  } else {
+    fresh = @draw_fresh(shape)
+    (fresh.request, fresh)
   }
 
-  // The visit can have this request already only if it has used every pattern.
-  drawn = @draw_fresh(shape)
-  @go_to(@level_of(drawn.request) else @add_floor(drawn))
+  // The visit can have a picked request already only if it has used every pattern.
+  @go_to(@level_of(request) else @add_floor(picked else drawing.draw(request)))
 }
 
 fn Game.level_of(self, request: Request) -> Size? {

@@ -6,9 +6,14 @@ const max_picks = 100
 
 // Picks patterns until one gives a puzzle that the visit doesn't have, or the picks run out.
 fn Game.draw_fresh(edit self, shape: Shape) -> Drawn {
+  claim if is_repeat(old self, result.solution.floor) { drew_only_repeats(old self) }
+
   used = Set.of(@floors.filter_map(progress => progress.drawn?.request.pattern))
   var picks = 0
   loop {
+    invariant drawing.draw.calls.size == picks < max_picks
+    invariant every drawing.draw(_) returned repeat { is_repeat(old self, repeat.solution.floor) }
+
     pattern = pick_unused(used, max_pattern, edit @pattern_rng)
     drawn = drawing.draw(Request { shape, pattern })
     picks += 1

@@ -127,14 +127,17 @@ spec fn is_repeat(game: Game, floor: Floor) -> Bool {
   }
 }
 
+// This call drew 100 floors, and the visit had all of their puzzles.
+spec fn drew_only_repeats(game: Game) -> Bool {
+  drawing.draw.calls.size == 100
+    and every drawing.draw(_) returned drawn { is_repeat(game, drawn.solution.floor) }
+}
+
 // At most one floor is added, and it's a new puzzle unless 100 were drawn and all were repeats.
 spec fn adds_no_repeat(before: Game, after: Game) -> Bool {
   if after.floors.size != before.floors.size {
     after.floors.size == before.floors.size + 1
       and after.level == before.floors.size
-      and if is_repeat(before, after.design().floor) {
-        drawing.draw.calls.size == 100
-          and every drawing.draw(_) returned drawn { is_repeat(before, drawn.solution.floor) }
-      }
+      and if is_repeat(before, after.design().floor) { drew_only_repeats(before) }
   }
 }
