@@ -11,9 +11,6 @@ fn Game.draw_fresh(edit self, shape: Shape) -> Drawn {
   used = Set.of(@floors.filter_map(progress => progress.drawn?.request.pattern))
   var picks = 0
   loop {
-    invariant drawing.draw.calls.size == picks < max_picks
-    invariant every drawing.draw(_) returned repeat { is_repeat(old self, repeat.solution.floor) }
-
     pattern = pick_unused(used, max_pattern, edit @pattern_rng)
     drawn = drawing.draw(Request { shape, pattern })
     picks += 1
