@@ -153,10 +153,10 @@ Every floor has more bobbins than bells. This table gives the most bobbins that 
 `stet prove --thorough` proves these rules about what the game decides. They hold whenever the game answers, but it isn't proved that it always does.
 
 - Your design passes exactly when every break is heard and no two bobbins can ring alike, whichever bell sticks on a rusty floor. Every flaw in a rejection is real, and none is left out.
-- No bell carries more cords than its limit, and no cord goes to a bell that's out of reach. A tie is refused for just those two reasons. Only `tie`, `untie`, `fill`, `undo` and `clear` change your cords, and only on the floor that you're on.
+- No bell carries more cords than its limit, and no cord goes to a bell that's out of reach. A bobbin is refused a tie for just those two reasons. Only `tie`, `untie`, `fill`, `undo` and `clear` change your cords, and only on the floor that you're on.
 - A break is staged only on a design that passes, and just one bobbin fits its ringing. Naming that bobbin clears the floor for the rest of your visit, and nothing else does. A wrong guess stages another break.
 - A bobbin's choices are exactly the combinations that are in reach, have room, are always heard and can't ring like another bobbin.
-- `fill` gives each untied bobbin that had just one choice that choice, unless one of its bells fills up, and changes no other bobbin. An `undo` straight after its ties takes back just those ties.
+- If an untied bobbin has just one choice, `fill` makes that tie, unless one of its bells fills up. It changes no other bobbin. An `undo` straight after its ties takes back just those ties.
 - A hint tells you to untie exactly when no passing design keeps all your cords. A tie that it suggests is never refused, takes off no cord, and leaves a design that you can finish. Following the hints can't go on forever, and they have nothing to add exactly when your design passes.
 - A drawn floor has exactly one passing design, which uses every bell, and is of the size, kind and grade that you asked for. This is checked on every draw: the game throws floors away until one passes a check, and it's the check that's proved right. Nothing but the size, kind, grade and pattern decides the floor.
 - If the game picks the pattern, any floor that it adds is a new puzzle, unless all 100 picks were repeats.
@@ -167,12 +167,13 @@ The proofs take a few short definitions from the game itself, such as what a bre
 
 `stet test --thorough --scripts` tests the rest, by examples such as the one above and by random visits.
 
-- The game reads what you type, acts on the bobbin and the floor that you mean, and puts each decision into the right words and charts.
+- The game reads what you type, acts on the bobbin and the cords that you mean, and puts each decision into the right words and charts. A rejection lists no flaw twice.
 - `untie`, `clear`, moving between floors, calling off a break and the finale work as they should, and no other command loses a step that you could undo.
 - Each of the eight floors can be solved, so there's always a hint to give, and each floor's advice is true.
 - Where several answers would do, the game gives the intended one. That covers the order of the choices, which tie a hint suggests, which bobbin gets the last place on a bell in a `fill`, and which pattern is picked.
-- `draw` refuses the right requests, and finds a floor for any other, or goes back to it if you have it already. A shared pattern brings the same floor from one version to the next.
+- `draw` refuses the right requests, and finds a floor for any other, or goes back to it if you have it already. Plain `draw` asks for a floor like yours. The line that you share brings the same floor from one version to the next.
 - A floor is drawn within a second, and a hint comes within half a second. Only some patterns and cords are timed.
-- Drawn floors vary, and staged breaks favor no bobbin or bell. The test of variety for every size is slow/variety.py, which is run by hand.
+- Drawn floors vary, and at least half of their bobbins start with two or more choices. The test of variety for every size is slow/variety.py, which is run by hand.
+- Staged breaks favor no bobbin or bell, and three in four on a rusty floor have a stuck bell.
 
 Arithmetic and lookups that the compiler can't show to be safe are checked as the game runs. So are a few assumptions, such as that a floor has a solution for a hint to come from. If such a check failed, the game would stop.
